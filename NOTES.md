@@ -1,0 +1,22 @@
+# Notes
+
+## Open questions about the spec
+- **Does a hide outlast its session?** The spec says that only of a commit, and has no way to undo a
+  hide. So a hide lasts for one session, and a service that wants more repeats it in the next.
+- **What does a rewind show after a hide?** Closing the gaps would move videos and break the
+  spacing, so the hidden creator's positions stay, and come back empty. A client that skips them may
+  show two videos closer together than a rule allows.
+- **How is the feed endless, if its lists are pinned?** A session ends when its lists run out. The
+  client goes on by committing what it showed and opening another. Spacing and episode order start
+  afresh there.
+
+## What must always hold
+1. No video appears twice in a session.
+2. Without new feedback, I get the same feed whatever page sizes I ask for, and a rewind shows the
+   same videos in the same positions.
+3. A creator or a topic never comes up more often than a required rule allows, on one page or across
+   several. An optional rule is relaxed only when nothing else fits, and I'm told.
+4. I never get an episode ahead of an earlier one that's in my session.
+5. The feed doesn't end while a video still fits, and it says why it ended.
+6. Once I've hidden a creator, that session never sends me their videos again.
+7. What I've committed is left out of my later sessions, even after a crash, and nothing else is.
