@@ -1,0 +1,64 @@
+// These tests run the real main on a simulated network, disk and clock.
+import server/scenarios { checkpoint, send_sigterm, set_disk_fault, stored_rows, write_bytes }
+
+with scenarios
+
+const ok = `{"reply":"ok"}`
+
+fn with_server(scenario: fn()) {
+  scenarios.run(main, settings: ["--listen", "127.0.0.1:8090"], scenario)
+}
+
+// Sends a request on the named connection, which stays open. Returns the reply, which is empty if
+// there wasn't one.
+fn send(connection: Str, request: Str) -> Text {
+  write_bytes(connection, "{request}\n", 10s).bytes().utf8_lossy().trim_end()
+}
+
+fn is_error(reply: Str, code: Str) -> Bool {
+  reply.starts_with(`{"reply":"error","code":"` + code + `"`)
+}
+
+const put_news = `{"op":"put_list","list":"news","videos":[{"id":"a1","creator":"a"}]}`
+
+test "a list is saved, or the client is told that it wasn't" {
+  with_server(() => {
+    expect send("a", put_news) == ok
+    set_disk_fault(:full)
+    expect is_error(send("a", put_news.replace("news", "more")), "try_later")
+    set_disk_fault(:ok)
+    expect stored_rows("lists").size == 1
+  })
+}
+
+test "a bad request is refused, and the connection stays open" {
+  with_server(() => {
+    bad = each(
+      `{"op":"dance"}`,
+      `{"op":"put_list","list":"news"}`,
+      `{"op":"put_list","list":"","videos":[]}`,
+      `{"op":"put_list","list":"news","videos":[],"extra":1}`,
+    )
+    expect is_error(send("a", bad), "bad_request")
+    expect send("a", put_news) == ok
+  })
+}
+
+test "a line that isn't JSON closes the connection, and the lines after it aren't run" {
+  with_server(() => {
+    reply = write_bytes("a", "HELLO\n{put_news}\n", 1s)
+    expect is_error(reply.bytes().utf8_lossy(), "not_json")
+    expect reply.is_closed()
+    expect stored_rows("lists").size == 0
+  })
+}
+
+test "a shutdown doesn't wait for an idle client" {
+  with_server(() => {
+    expect send("a", put_news) == ok
+    since = checkpoint()
+    send_sigterm()
+    expect since.exit_codes() == [0]
+    expect checkpoint().at - since.at < 1000
+  })
+}

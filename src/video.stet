@@ -1,0 +1,13 @@
+// A video, as a ranked list describes it.
+import json { Json }
+
+const max_name_size = 64
+const max_list_size = 2_000
+
+// Names are compared byte for byte.
+pub type Name = Text where 1 <= it.size <= max_name_size
+
+pub data Video is Json { id: Name, creator: Name }
+
+// The best suggestion comes first.
+pub type Ranking = List<Video> where it.size <= max_list_size
