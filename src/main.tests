@@ -5,8 +5,18 @@ with scenarios
 
 const ok = `{"reply":"ok"}`
 
+const token = "0123456789abcdef0123"
+
+// Starts the server, and signs in on the connection "a".
 fn with_server(scenario: fn()) {
-  scenarios.run(main, settings: ["--listen", "127.0.0.1:8090"], scenario)
+  scenarios.run(main, settings: ["--listen", "127.0.0.1:8090", "TOKENS=app:{token}"], () => {
+    sign_in("a")
+    scenario()
+  })
+}
+
+fn sign_in(connection: Str) {
+  expect send(connection, `{"op":"sign_in","token":"` + token + `"}`) == ok
 }
 
 // Sends a request on the named connection, which stays open. Returns the reply, which is empty if
@@ -28,6 +38,17 @@ test "a list is saved, or the client is told that it wasn't" {
     expect is_error(send("a", put_news.replace("news", "more")), "try_later")
     set_disk_fault(:ok)
     expect stored_rows("lists").size == 1
+  })
+}
+
+test "nothing runs without the right token" {
+  with_server(() => {
+    first_line =
+      each(put_news, `{"op":"sign_in","token":"guess"}`, `{"op":"sign_in","token":""}`, "")
+    reply = write_bytes("stranger", "{first_line}\n{put_news}\n", 1s)
+    expect is_error(reply.bytes().utf8_lossy(), "denied")
+    expect reply.is_closed()
+    expect stored_rows("lists").size == 0
   })
 }
 

@@ -2,6 +2,14 @@
 import json { Json }
 import ./video { Name, Ranking }
 
+// A connection's first line.
+pub type Greeting = sign_in(SignIn)
+
+pub Greeting is Json { tag = :member("op") }
+
+pub data SignIn { token: Text }
+
+// Any later line.
 pub type Request = put_list(PutList)
 
 pub Request is Json { tag = :member("op") }
@@ -15,6 +23,7 @@ pub Reply is Json { tag = :member("reply") }
 pub data Problem { code: Code, message: Text }
 
 pub type Code =
+  | denied       // The first line isn't a sign_in with a valid token.
   | not_json     // The line isn't JSON.
   | too_long     // The line is over the size limit.
   | bad_request  // A field is missing, unknown or out of range.

@@ -1,12 +1,16 @@
 // Handles one connection. A request gets its reply only once its change is safely on disk.
 import error
+import json
 import net
 import tasks
+import server/auth_throttle
+import server/config
 import server/listener
 import server/rules
-import ./protocol { Problem, Reply, Request }
+import ./protocol { Greeting, Problem, Reply, Request }
 import ./state { State, database }
 
+const max_greeting_size = 1_024
 const max_line_size = 4 << 20  // The longest list fits, even if its names are all escapes.
 
 pub const options: listener.Options = listener.Options {
@@ -16,7 +20,14 @@ pub const options: listener.Options = listener.Options {
   limits: tasks.Limits { cpu: :per_slice(10s), memory: 16 * max_line_size },
 }
 
-pub fn handle_connection(edit connection: listener.Connection) {
+pub fn handle_connection(edit connection: listener.Connection, tokens: config.Tokens) {
+  connection.mark_idle()
+  greeting = connection.read_line(max_greeting_size)
+  sign_in(connection.socket, greeting, tokens) catch problem {
+    return connection.send(Reply.error(problem).line())
+  }
+
+  connection.send(Reply.ok.line())
   loop {
     connection.mark_idle()  // A shutdown doesn't wait for a connection that is between requests.
     line = connection.read_line(max_line_size)
@@ -25,6 +36,19 @@ pub fn handle_connection(edit connection: listener.Connection) {
 
     // The client may be speaking another protocol, so its later lines mustn't run as requests.
     if reply is :error(Problem { code: :not_json, .. }) { return }
+  }
+}
+
+// A token stands for one of the video service's own programs, which may act for any viewer.
+fn sign_in(socket: net.Conn, line: [u8], tokens: config.Tokens) fails Problem {
+  :sign_in(greeting) = json.decode_strict<Greeting>(line) catch _ {
+    fail Problem { code: :denied, message: "sign in first" }
+  }
+
+  match auth_throttle.verify_token_text(socket, greeting.token, tokens) {
+    :valid(_) => {}
+    :invalid => fail Problem { code: :denied, message: "the token is wrong" }
+    :try_later => fail Problem { code: :try_later, message: "there were too many wrong tokens" }
   }
 }
 
