@@ -1,0 +1,36 @@
+// What a session pins when it's opened. A plan never changes after that.
+import ./video { Name, Ranking, Video }
+
+const max_sources = 8
+const max_share = 1_000
+
+pub type Share = Int where 1 <= it <= max_share
+
+// A ranked list, and its part of the feed relative to the other lists.
+pub data Source { list: Name, share: Share }
+
+pub type Sources = List<Source> where 1 <= it.size <= max_sources
+
+// `source` is an index into the plan's sources.
+pub data Candidate { source: Size, video: Video }
+
+pub data Plan {
+  sources: Sources,
+  candidates: List<Candidate>,  // in order of source, and then of rank
+}
+
+// `rankings` has the videos of each source. A video in several lists is a candidate in each.
+pub fn pin(sources: Sources, rankings: [Ranking]) -> Plan {
+  require rankings.size == sources.size
+
+  // Lists may disagree about a video. Its first description is used for all of them, so that it
+  // can't get around a rule by coming from another list.
+  var described = Map<Name, Video>(), candidates = List<Candidate>()
+  for source, ranking in rankings {
+    for video in ranking {
+      candidates.push(Candidate { source, video: described.get_or_insert(video.id, video) })
+    }
+  }
+
+  Plan { sources, candidates }
+}
