@@ -1,5 +1,10 @@
 // These tests run the real main on a simulated network, disk and clock.
-import server/scenarios { checkpoint, send_sigterm, set_disk_fault, stored_rows, write_bytes }
+import json
+import tasks
+import server/scenarios {
+  checkpoint, power_loss, send_sigterm, set_disk_fault, start, stored_rows, write_bytes,
+}
+import ./samples
 
 with scenarios
 
@@ -27,6 +32,34 @@ fn send(connection: Str, request: Str) -> Text {
 
 fn is_error(reply: Str, code: Str) -> Bool {
   reply.starts_with(`{"reply":"error","code":"` + code + `"`)
+}
+
+// Saves the videos as the list "all".
+fn put_all(videos: Str) {
+  request = json.object().put("op", "put_list").put("list", "all")
+  expect send("a", request.put("videos", samples.ranking(videos)).finish()) == ok
+}
+
+// Opens a session for Ann on the list "all", and returns its id.
+fn open() -> Text {
+  reply = send("a", `{"op":"open","viewer":"ann","sources":[{"list":"all","share":1}]}`)
+  json.parse(reply).at("session").text()
+}
+
+fn page_request(session: Str, cursor: Int, size: Int) -> Text {
+  json.object()
+    .put("op", "page")
+    .put("session", session)
+    .put("cursor", cursor)
+    .put("size", size)
+    .finish()
+}
+
+fn ids_in(reply: Str) -> Text {
+  var ids = List<Text>()
+  for item in json.parse(reply).at("items").items() { ids.push(item.at("video").at("id").text()) }
+
+  ids.join(" ")
 }
 
 const put_news = `{"op":"put_list","list":"news","videos":[{"id":"a1","creator":"a"}]}`
@@ -59,6 +92,11 @@ test "a bad request is refused, and the connection stays open" {
       `{"op":"put_list","list":"news"}`,
       `{"op":"put_list","list":"","videos":[]}`,
       `{"op":"put_list","list":"news","videos":[],"extra":1}`,
+      `{"op":"open","viewer":"ann","sources":[]}`,
+      `{"op":"open","viewer":"ann","sources":[{"list":"news","share":0}]}`,
+      `{"op":"page","session":"s","cursor":-1,"size":1}`,
+      `{"op":"page","session":"s","cursor":0,"size":0}`,
+      `{"op":"page","session":"s","cursor":0,"size":101}`,
     )
     expect is_error(send("a", bad), "bad_request")
     expect send("a", put_news) == ok
@@ -81,5 +119,34 @@ test "a shutdown doesn't wait for an idle client" {
     send_sigterm()
     expect since.exit_codes() == [0]
     expect checkpoint().at - since.at < 1000
+  })
+}
+
+test "a page says where each video is from, and a cursor outlasts a power failure" {
+  with_server(() => {
+    put_all("a1 b1")
+    session = open()
+    expect send("a", page_request(session, 0, 1))
+      == `{"reply":"page","items":[{"position":0,"video":{"id":"a1","creator":"a"},"list":"all"}],"next":1}`
+    expect send("a", `{"op":"remove_list","list":"all"}`) == ok
+
+    power_loss()
+    start([])
+    sign_in("b")
+    expect ids_in(send("b", page_request(session, 1, 9))) == "b1"
+  })
+}
+
+test "clients that page through one session at once see the same feed" {
+  with_server(() => {
+    put_all("a1 b1 c1")
+    session = open()
+    for i in 0..3 { sign_in("client-{i}") }
+
+    replies = simulate(only: [], () => {
+      tasks.map_index(3, i => send("client-{i}", page_request(session, 0, i + 1)))
+    })
+
+    expect replies.map(reply => ids_in(reply)) == ["a1", "a1 b1", "a1 b1 c1"]
   })
 }

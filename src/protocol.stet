@@ -1,5 +1,8 @@
 // The messages on the wire, each of which is one line of JSON. README.md describes them.
 import json { Json }
+import ./pages { Page, PageSize }
+import ./plan { Sources }
+import ./problem { Problem }
 import ./video { Name, Ranking }
 
 // A connection's first line.
@@ -10,25 +13,20 @@ pub Greeting is Json { tag = :member("op") }
 pub data SignIn { token: Text }
 
 // Any later line.
-pub type Request = put_list(PutList)
+pub type Request = put_list(PutList) | remove_list(RemoveList) | open(Open) | page(GetPage)
 
 pub Request is Json { tag = :member("op") }
 
 pub data PutList { list: Name, videos: Ranking }
+pub data RemoveList { list: Name }
+pub data Open { viewer: Name, sources: Sources }
+pub data GetPage { session: Text, cursor: Size, size: PageSize }
 
-pub type Reply = ok | error(Problem)
+pub type Reply = ok | opened(Opened) | page(Page) | error(Problem)
 
 pub Reply is Json { tag = :member("reply") }
 
-pub data Problem { code: Code, message: Text }
-
-pub type Code =
-  | denied       // The first line isn't a sign_in with a valid token.
-  | not_json     // The line isn't JSON.
-  | too_long     // The line is over the size limit.
-  | bad_request  // A field is missing, unknown or out of range.
-  | try_later    // The server is full or busy, and nothing was changed.
-  | unconfirmed  // The change may or may not have been saved.
+pub data Opened { session: Text }
 
 // An unknown field is refused, so that a misspelled one can't silently take its default.
 pub fn parse(line: [u8]) -> Request fails Problem {

@@ -1,20 +1,71 @@
-// The stored data, and the rules that every change to it has to follow.
+// The stored data, and what each request does to it.
 import server/saved_state
 import server/store
+import ./pages { Page, PageSize }
+import ./plan { Candidate, Plan, Sources }
+import ./problem { Problem }
 import ./video { Name, Ranking }
 
 data RankedList { videos: Ranking }
 
-pub type State { lists: store.Table<Name, RankedList> = store.Table() }
+data Session { viewer: Name }
+
+// A session's plan and feed are kept apart from it, since a change rewrites a whole row.
+pub type State {
+  lists: store.Table<Name, RankedList> = store.Table(),
+  sessions: store.Table<Text, Session> = store.Table(),
+  plans: store.Table<Text, Plan> = store.Table(),
+  served: store.Table<(Text, Int), Candidate> = store.Table(),  // by session and position
+}
 
 pub State is store.Tables
 
 pub const database = saved_state.Database<State>.new()
 
 pub State is saved_state.Stored {
-  fn rules(_before: State, _after: State, edit _tx: saved_state.Tx) {}
+  // This runs after every change, and nothing is saved if a rule is broken.
+  fn rules(before: State, after: State, edit tx: saved_state.Tx) {
+    positions_are_fixed = after.served.all_changes(
+      before.served,
+      ((id, _), earlier, _) => earlier is none or not after.sessions.has(id),
+    )
+    tx.guard_rule("a served position stays as it is while its session lasts", positions_are_fixed)
+  }
 }
 
 pub fn State.put_list(edit self, name: Name, take videos: Ranking) {
   @lists.put(name, RankedList { videos })
+}
+
+// Sessions have their own copies, so they aren't affected.
+pub fn State.remove_list(edit self, name: Name) { @lists.remove(name) }
+
+fn State.ranking(self, name: Name) -> Ranking fails Problem {
+  list = @lists.get(name) else fail Problem { code: :unknown_list, message: "no list is {name}" }
+  list.videos
+}
+
+fn State.session(self, id: Str) -> Session fails Problem {
+  @sessions.get(id) else fail Problem { code: :unknown_session, message: "there's no such session" }
+}
+
+pub fn State.open(edit self, id: Str, viewer: Name, sources: Sources) fails Problem {
+  rankings = sources.map(source => @ranking(source.list))
+  @sessions.insert(id, Session { viewer })
+  @plans.insert(id, plan.pin(sources, rankings))
+}
+
+pub fn State.page(edit self, id: Str, cursor: Size, size: PageSize) -> Page fails Problem {
+  _ = @session(id)
+  var feed = @served.all().under(id).values()
+  served = feed.size
+  if cursor > served {
+    fail Problem { code: :bad_cursor, message: "the cursor can be at most {served}" }
+  }
+
+  page = @plans.read(id, pinned => pages.serve(pinned, edit feed, cursor, size))
+    else panic("every session has a plan")
+  for position in served..feed.size { @served.insert((id, position), feed[position]) }
+
+  page
 }

@@ -7,7 +7,9 @@ import server/auth_throttle
 import server/config
 import server/listener
 import server/rules
-import ./protocol { Greeting, Problem, Reply, Request }
+import server/saved_state { Tx }
+import ./problem { Problem }
+import ./protocol { Greeting, Opened, Reply, Request }
 import ./state { State, database }
 
 const max_greeting_size = 1_024
@@ -53,7 +55,10 @@ fn sign_in(socket: net.Conn, line: [u8], tokens: config.Tokens) fails Problem {
 }
 
 fn respond(request: Request) -> Reply fails Problem {
-  database.change(rules.no_caller(), (state, _) => run(edit state, request)) catch error.Error(e) {
+  database.change(
+    rules.no_caller(),
+    (state, tx) => run(edit state, edit tx, request),
+  ) catch error.Error(e) {
     Log.line("can't save a change: {e}")
     if e.had_no_effect() {
       fail Problem { code: :try_later, message: "nothing was changed" }
@@ -64,9 +69,16 @@ fn respond(request: Request) -> Reply fails Problem {
 }
 
 // Edits a draft of the State, which is discarded if the request is refused.
-fn run(edit state: State, request: Request) -> Reply {
+fn run(edit state: State, edit tx: Tx, request: Request) -> Reply fails Problem {
   match request {
     :put_list(put) => state.put_list(put.list, put.videos)
+    :remove_list(remove) => state.remove_list(remove.list)
+    :open(open) => {
+      session = tx.new_id()
+      state.open(session, open.viewer, open.sources)
+      return :opened(Opened { session })
+    }
+    :page(get) => return :page(state.page(get.session, get.cursor, get.size))
   }
 
   :ok

@@ -1,0 +1,13 @@
+// Why a request wasn't carried out. The code is for programs, and the message for people.
+pub data Problem { code: Code, message: Text }
+
+pub type Code =
+  | denied           // The first line isn't a sign_in with a valid token.
+  | not_json         // The line isn't JSON.
+  | too_long         // The line is over the size limit.
+  | bad_request      // A field is missing, unknown or out of range.
+  | unknown_list     // No list has that name.
+  | unknown_session  // There's no such session.
+  | bad_cursor       // The cursor is past what the session has served.
+  | try_later        // The server is full or busy, and nothing was changed.
+  | unconfirmed      // The change may or may not have been saved.

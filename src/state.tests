@@ -1,0 +1,61 @@
+import ./plan { Source }
+import ./samples
+
+// Has a list "all", and a session "s" on it for the viewer "ann".
+fn with_session(videos: Str) -> State {
+  var state = State {}
+  state.put_list("all", samples.ranking(videos))
+  state.open_on_all("s", "ann")
+  state
+}
+
+fn State.open_on_all(edit self, id: Str, viewer: Name) {
+  @open(id, viewer, [Source { list: "all", share: 1 }])
+}
+
+fn State.ids(edit self, id: Str, cursor: Size, size: PageSize) -> Text {
+  @page(id, cursor, size).items.map(item => item.video.id).join(" ")
+}
+
+test "a cursor can go back to any served position, and not beyond them" {
+  var state = with_session("a1 b1 c1 d1")
+  expect state.ids("s", 0, 2) == "a1 b1"
+  expect state.page("s", 3, 1) fails Problem { code: :bad_cursor, .. }
+  expect state.ids("s", 1, 2) == "b1 c1"
+  expect state.ids("s", 0, 1) == "a1"
+  expect state.ids("s", 3, 5) == "d1"
+  expect state.page("t", 0, 1) fails Problem { code: :unknown_session, .. }
+}
+
+test "only a short page says that the feed has ended" {
+  var state = with_session("a1 b1")
+  expect state.page("s", 0, 2) is Page { next: 2, end: none, .. }
+  expect state.page("s", 2, 2) == Page { items: [], next: 2, end: :exhausted }
+  expect state.page("s", 1, 2) is Page { next: 2, end: some(:exhausted), .. }
+  expect state.page("s", 0, 2) is Page { next: 2, end: none, .. }
+}
+
+test "a session keeps the lists that it was opened with" {
+  var state = with_session("a1 b1")
+  state.put_list("all", samples.ranking("c1"))
+  state.open_on_all("t", "ann")
+  state.remove_list("all")
+  expect state.ids("s", 0, 9) == "a1 b1"
+  expect state.ids("t", 0, 9) == "c1"
+  expect state.open_on_all("u", "ann") fails Problem { code: :unknown_list, .. }
+}
+
+test "the store refuses to change or remove a served position" {
+  var before = with_session("a1 b1")
+  expect before.ids("s", 0, 1) == "a1"
+
+  var after = copy before, tx = saved_state.fake_tx("", Moment.epoch())
+  if each(true, false) {
+    after.served.remove(("s", 0))
+  } else {
+    expect after.served.update(("s", 0), entry => { entry.video.id = "b1" })
+  }
+
+  saved_state.run_rules(before, after, edit tx)
+  expect tx.broken_rule is not none
+}
