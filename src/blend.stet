@@ -1,8 +1,17 @@
 // Chooses the video for each position. A choice depends only on the plan and on the feed so far, so
 // it can't matter where one page ends and the next begins.
+import json { Json }
 import ./plan { Candidate, Plan }
+import ./spacing { Tally }
+import ./video { Name }
 
-pub type Ending = exhausted
+pub type Ending =
+  | exhausted         // No video is left.
+  | blocked(Blocked)  // Videos are left, but each would break a rule.
+
+pub Ending is Json { tag = :member("reason") }
+
+pub data Blocked { rules: List<Name> }
 
 pub type Step = place(Candidate) | end(Ending)
 
@@ -11,16 +20,18 @@ pub fn extend(plan: Plan, edit feed: List<Candidate>, size: Int) -> Ending? {
   while feed.size < size {
     match next(plan, feed) {
       :place(candidate) => feed.push(candidate)
-      :end(ending) => return ending
+      :end(reason) => return reason
     }
   }
 
   none
 }
 
-// Takes the best-ranked candidate of the list whose turn comes soonest.
+// Takes the best-ranked candidate that fits, from the list whose turn comes soonest. One that
+// doesn't fit keeps its rank, and is tried again at the next position.
 fn next(plan: Plan, feed: [Candidate]) -> Step {
   placed = Set.of(feed.map(entry => entry.video.id[..]))
+  tallies = plan.rules.map(rule => Tally(rule, feed))
   turns = turns_after(plan, feed)
 
   var best: Size? = none
@@ -29,10 +40,24 @@ fn next(plan: Plan, feed: [Candidate]) -> Step {
       continue
     }
 
-    if not placed.has(candidate.video.id) { best = index }
+    if placed.has(candidate.video.id) { continue }
+    if not tallies.any(tally => tally.objects_to(candidate.video)) { best = index }
   }
 
-  :place(plan.candidates[best else return :end(:exhausted)])
+  if best is some(at) { return :place(plan.candidates[at]) }
+  :end(ending(plan.candidates.filter(candidate => not placed.has(candidate.video.id)), tallies))
+}
+
+// Says why none of the waiting candidates could be placed.
+fn ending(waiting: [Candidate], tallies: [Tally]) -> Ending {
+  if waiting.is_empty() { return :exhausted }
+
+  var rules = List<Name>()
+  for tally in tallies {
+    if waiting.any(candidate => tally.objects_to(candidate.video)) { rules.push(tally.rule.name) }
+  }
+
+  :blocked(Blocked { rules })
 }
 
 // Returns, for each source, how many others are ahead of it. A list's next video is due at

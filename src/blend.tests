@@ -1,10 +1,11 @@
 import ./plan { Share, Source }
-import ./samples
+import ./samples { creators, topics }
+import ./spacing { Rule, Rules }
 
 // Each list is its share and its videos.
-fn plan_of(lists: [(Share, Str)]) -> Plan {
+fn plan_of(lists: [(Share, Str)], rules: Rules = []) -> Plan {
   sources = lists.map(((share, _)) => Source { list: "list", share })
-  plan.pin(sources, lists.map(((_, words)) => samples.ranking(words)))
+  plan.pin(sources, lists.map(((_, words)) => samples.ranking(words)), rules)
 }
 
 fn ids(feed: [Candidate]) -> Text { feed.map(entry => entry.video.id).join(" ") }
@@ -35,7 +36,7 @@ test "a video's first description is the one that counts" {
   var other = samples.ranking("a1")
   other[0].creator = "z"
   var feed = List<Candidate>()
-  _ = extend(plan.pin(sources, [samples.ranking("a1"), other]), edit feed, 9)
+  _ = extend(plan.pin(sources, [samples.ranking("a1"), other], []), edit feed, 9)
   expect feed.map(entry => (entry.source, entry.video.creator)) == [(1, "a")]
 }
 
@@ -50,4 +51,36 @@ test "the shares are met exactly after each round" (a: SmallShare, b: SmallShare
     taken = List.filled_by(3, source => feed.count(entry => entry.source == source))
     expect taken == [round * a, round * b, round * c]
   }
+}
+
+fn blocked_by(rules: List<Name>) -> Ending { :blocked(Blocked { rules }) }
+
+test "a video that doesn't fit waits, and takes the first position where it does" {
+  expect play(plan_of([(1, "a1 a2 b1 c1 d1")], [creators(1, 3)])) == ("a1 b1 c1 a2 d1", :exhausted)
+}
+
+test "a list that had to wait catches up with its share" {
+  pinned = plan_of([(1, "a1 a2 a3"), (1, "b1 c1 d1 e1 f1 g1")], [creators(1, 3)])
+  expect play(pinned) == ("a1 b1 c1 a2 d1 e1 a3 f1 g1", :exhausted)
+}
+
+test "a topic's quota is for every window, and videos with no topic aren't counted" {
+  pinned = plan_of([(1, "a1:x b1:x c1:x d1:x e1 f1 g1 h1")], [topics(2, 5)])
+  expect play(pinned) == ("a1 b1 e1 f1 g1 c1 d1 h1", :exhausted)
+}
+
+test "a rule can be for just one topic" {
+  pinned = plan_of([(1, "a1:x b1:x c1:y d1:y")], [Rule { ..topics(1, 3), only: "x" }])
+  expect play(pinned) == ("a1 c1 d1 b1", :exhausted)
+}
+
+test "when nothing fits, the feed ends and names the rules in the way" {
+  rules: Rules = [creators(1, 2), topics(1, 2)]
+  expect play(plan_of([(1, "a1 a2")], rules)) == ("a1", blocked_by(["creators"]))
+  expect play(plan_of([(1, "a1:x a2 b1:x")], rules)) == ("a1", blocked_by(["creators", "topics"]))
+}
+
+test "a rule whose window is no larger than its limit allows anything" {
+  expect play(plan_of([(1, "a1 a2 a3")], [creators(1, 1), creators(2, 2)]))
+    == ("a1 a2 a3", :exhausted)
 }

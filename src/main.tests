@@ -41,9 +41,9 @@ fn put_all(videos: Str) {
 }
 
 // Opens a session for Ann on the list "all", and returns its id.
-fn open() -> Text {
-  reply = send("a", `{"op":"open","viewer":"ann","sources":[{"list":"all","share":1}]}`)
-  json.parse(reply).at("session").text()
+fn open(rules: Str = "") -> Text {
+  request = `{"op":"open","viewer":"ann","sources":[{"list":"all","share":1}],"rules":[RULES]}`
+  json.parse(send("a", request.replace("RULES", rules))).at("session").text()
 }
 
 fn page_request(session: Str, cursor: Int, size: Int) -> Text {
@@ -148,5 +148,16 @@ test "clients that page through one session at once see the same feed" {
     })
 
     expect replies.map(reply => ids_in(reply)) == ["a1", "a1 b1", "a1 b1 c1"]
+  })
+}
+
+test "spacing holds from one page to the next, and a blocked feed says so" {
+  with_server(() => {
+    put_all("a1 a2 a3 b1")
+    session = open(`{"name":"gap","per":"creator","max":1,"window":2}`)
+    expect ids_in(send("a", page_request(session, 0, 1))) == "a1"
+    expect ids_in(send("a", page_request(session, 1, 2))) == "b1 a2"
+    expect send("a", page_request(session, 3, 2))
+      == `{"reply":"page","items":[],"next":3,"end":{"reason":"blocked","rules":["gap"]}}`
   })
 }

@@ -1,4 +1,5 @@
 // What a session pins when it's opened. A plan never changes after that.
+import ./spacing { Rules }
 import ./video { Name, Ranking, Video }
 
 const max_sources = 8
@@ -16,11 +17,12 @@ pub data Candidate { source: Size, video: Video }
 
 pub data Plan {
   sources: Sources,
+  rules: Rules,
   candidates: List<Candidate>,  // in order of source, and then of rank
 }
 
 // `rankings` has the videos of each source. A video in several lists is a candidate in each.
-pub fn pin(sources: Sources, rankings: [Ranking]) -> Plan {
+pub fn pin(sources: Sources, rankings: [Ranking], rules: Rules) -> Plan {
   require rankings.size == sources.size
 
   // Lists may disagree about a video. Its first description is used for all of them, so that it
@@ -32,5 +34,5 @@ pub fn pin(sources: Sources, rankings: [Ranking]) -> Plan {
     }
   }
 
-  Plan { sources, candidates }
+  Plan { sources, rules, candidates }
 }

@@ -3,6 +3,7 @@ import json { Json }
 import ./pages { Page, PageSize }
 import ./plan { Sources }
 import ./problem { Problem }
+import ./spacing { Rules }
 import ./video { Name, Ranking }
 
 // A connection's first line.
@@ -19,7 +20,7 @@ pub Request is Json { tag = :member("op") }
 
 pub data PutList { list: Name, videos: Ranking }
 pub data RemoveList { list: Name }
-pub data Open { viewer: Name, sources: Sources }
+pub data Open { viewer: Name, sources: Sources, rules: Rules = [] }
 pub data GetPage { session: Text, cursor: Size, size: PageSize }
 
 pub type Reply = ok | opened(Opened) | page(Page) | error(Problem)

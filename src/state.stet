@@ -4,6 +4,7 @@ import server/store
 import ./pages { Page, PageSize }
 import ./plan { Candidate, Plan, Sources }
 import ./problem { Problem }
+import ./spacing { Rules }
 import ./video { Name, Ranking }
 
 data RankedList { videos: Ranking }
@@ -49,10 +50,10 @@ fn State.session(self, id: Str) -> Session fails Problem {
   @sessions.get(id) else fail Problem { code: :unknown_session, message: "there's no such session" }
 }
 
-pub fn State.open(edit self, id: Str, viewer: Name, sources: Sources) fails Problem {
+pub fn State.open(edit self, id: Str, viewer: Name, sources: Sources, rules: Rules) fails Problem {
   rankings = sources.map(source => @ranking(source.list))
   @sessions.insert(id, Session { viewer })
-  @plans.insert(id, plan.pin(sources, rankings))
+  @plans.insert(id, plan.pin(sources, rankings, rules))
 }
 
 pub fn State.page(edit self, id: Str, cursor: Size, size: PageSize) -> Page fails Problem {

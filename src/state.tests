@@ -10,7 +10,7 @@ fn with_session(videos: Str) -> State {
 }
 
 fn State.open_on_all(edit self, id: Str, viewer: Name) {
-  @open(id, viewer, [Source { list: "all", share: 1 }])
+  @open(id, viewer, [Source { list: "all", share: 1 }], [])
 }
 
 fn State.ids(edit self, id: Str, cursor: Size, size: PageSize) -> Text {

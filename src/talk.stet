@@ -75,7 +75,7 @@ fn run(edit state: State, edit tx: Tx, request: Request) -> Reply fails Problem 
     :remove_list(remove) => state.remove_list(remove.list)
     :open(open) => {
       session = tx.new_id()
-      state.open(session, open.viewer, open.sources)
+      state.open(session, open.viewer, open.sources, open.rules)
       return :opened(Opened { session })
     }
     :page(get) => return :page(state.page(get.session, get.cursor, get.size))

@@ -1,0 +1,49 @@
+// Creator spacing and topic quotas. Both say "at most so many in any run of so many positions".
+import ./plan { Candidate }
+import ./video { Name, Video }
+
+const max_rules = 8
+const max_window = 1_000
+
+pub type Facet = creator | topic
+
+pub type Span = Int where 1 <= it <= max_window
+
+// No `window` positions in a row may have more than `max` videos with the same creator or topic.
+pub data Rule {
+  name: Name,
+  per: Facet,
+  only: Name? = none,  // limits just this creator or topic, and not each of them
+  max: Span,
+  window: Span,
+}
+
+pub type Rules = List<Rule> where it.size <= max_rules
+
+// Returns the creator or topic that the video counts toward, or none if the rule ignores it.
+fn Rule.group_of(self, video: Video) -> Str? {
+  group: Str = match @per {
+    :creator => video.creator
+    :topic => try video.topic
+  }
+
+  if @only is some(only) and only != group { none } else { group }
+}
+
+// What one rule has counted in the positions that share a window with the next one.
+pub type Tally { pub readonly rule: read Rule, counts: Map<Str, Int> }
+
+pub fn Tally.new(rule: Rule, feed: [Candidate]) -> Tally {
+  var counts = Map<Str, Int>()
+  for entry in feed.last_items(rule.window - 1) {
+    if rule.group_of(entry.video) is some(group) { counts.increment(group) }
+  }
+
+  Tally { rule, counts }
+}
+
+// Whether the video would break the rule if it came next.
+pub fn Tally.objects_to(self, video: Video) -> Bool {
+  group = @rule.group_of(video) else return false
+  (@counts.get(group) else 0) >= @rule.max
+}
