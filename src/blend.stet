@@ -7,7 +7,7 @@ import ./video { Name }
 
 pub type Ending =
   | exhausted         // No video is left.
-  | blocked(Blocked)  // Videos are left, but each would break a rule.
+  | blocked(Blocked)  // Videos are left, but each would break a required rule.
 
 pub Ending is Json { tag = :member("reason") }
 
@@ -27,24 +27,28 @@ pub fn extend(plan: Plan, edit feed: List<Candidate>, size: Int) -> Ending? {
   none
 }
 
-// Takes the best-ranked candidate that fits, from the list whose turn comes soonest. One that
-// doesn't fit keeps its rank, and is tried again at the next position.
+data Choice { index: Size, penalty: Int, turn: Int }
+
+// Takes the candidate with the least penalty, then the soonest turn, and then the best rank. One
+// that's passed over keeps its rank, and is tried again at the next position.
 fn next(plan: Plan, feed: [Candidate]) -> Step {
   placed = Set.of(feed.map(entry => entry.video.id[..]))
   tallies = plan.rules.map(rule => Tally(rule, feed))
   turns = turns_after(plan, feed)
 
-  var best: Size? = none
+  var best: Choice? = none
   for index, candidate in plan.candidates {
-    if best is some(at) and turns[candidate.source] >= turns[plan.candidates[at].source] {
-      continue
-    }
+    turn = turns[candidate.source]
 
+    // Most candidates can't beat one that fits, so they aren't looked up.
+    if best is some(leader) and leader.penalty == 0 and leader.turn <= turn { continue }
     if placed.has(candidate.video.id) { continue }
-    if not tallies.any(tally => tally.objects_to(candidate.video)) { best = index }
+    penalty = spacing.penalty(tallies, candidate.video) else continue
+    if best is some(leader) and (leader.penalty, leader.turn) <= (penalty, turn) { continue }
+    best = Choice { index, penalty, turn }
   }
 
-  if best is some(at) { return :place(plan.candidates[at]) }
+  if best is some(winner) { return :place(plan.candidates[winner.index]) }
   :end(ending(plan.candidates.filter(candidate => not placed.has(candidate.video.id)), tallies))
 }
 
@@ -54,6 +58,7 @@ fn ending(waiting: [Candidate], tallies: [Tally]) -> Ending {
 
   var rules = List<Name>()
   for tally in tallies {
+    if tally.rule.optional { continue }
     if waiting.any(candidate => tally.objects_to(candidate.video)) { rules.push(tally.rule.name) }
   }
 

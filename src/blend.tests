@@ -1,5 +1,5 @@
 import ./plan { Share, Source }
-import ./samples { creators, topics }
+import ./samples { creators, optional, topics }
 import ./spacing { Rule, Rules }
 
 // Each list is its share and its videos.
@@ -83,4 +83,22 @@ test "when nothing fits, the feed ends and names the rules in the way" {
 test "a rule whose window is no larger than its limit allows anything" {
   expect play(plan_of([(1, "a1 a2 a3")], [creators(1, 1), creators(2, 2)]))
     == ("a1 a2 a3", :exhausted)
+}
+
+test "an optional rule is relaxed only when no list has anything that fits" {
+  pinned = plan_of([(9, "a1 a2 a3"), (1, "b1")], [optional(creators(1, 2))])
+  expect play(pinned) == ("a1 b1 a2 a3", :exhausted)
+}
+
+test "of two optional rules, the one that's listed later gives way" {
+  lists: List<(Share, Str)> = [(1, "a1:x a2:y b1:x")]
+  by_creator = optional(creators(1, 2))
+  by_topic = optional(topics(1, 2))
+  expect play(plan_of(lists, [by_creator, by_topic])) == ("a1 b1 a2", :exhausted)
+  expect play(plan_of(lists, [by_topic, by_creator])) == ("a1 a2 b1", :exhausted)
+}
+
+test "a required rule is never relaxed, and only it is blamed for the end" {
+  pinned = plan_of([(1, "a1:x b1:x b2:x")], [optional(topics(1, 2)), creators(1, 2)])
+  expect play(pinned) == ("a1 b1", blocked_by(["creators"]))
 }

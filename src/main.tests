@@ -161,3 +161,15 @@ test "spacing holds from one page to the next, and a blocked feed says so" {
       == `{"reply":"page","items":[],"next":3,"end":{"reason":"blocked","rules":["gap"]}}`
   })
 }
+
+test "a video says which rules were relaxed for it, on a rewind too" {
+  with_server(() => {
+    put_all("a1:x a2:y")
+    session = open(
+      `{"name":"gap","per":"creator","max":1,"window":2,"optional":true},`
+        + `{"name":"mix","per":"topic","max":1,"window":2,"optional":true}`
+    )
+    expect ids_in(send("a", page_request(session, 0, 2))) == "a1 a2"
+    expect send("a", page_request(session, 1, 1)).ends_with(`"relaxed":["gap"]}],"next":2}`)
+  })
+}

@@ -1,13 +1,22 @@
 // Cuts a feed into the pages that a client sees.
+import json { Json }
 import ./blend { Ending }
 import ./plan { Candidate, Plan }
+import ./spacing
 import ./video { Name, Video }
 
 const max_page_size = 100
 
 pub type PageSize = Int where 1 <= it <= max_page_size
 
-pub data Item { position: Size, video: Video, list: Name }
+pub data Item {
+  position: Size,
+  video: Video,
+  list: Name,
+  relaxed: List<Name> = [],  // the optional rules that it breaks
+}
+
+pub Item is Json { omits_defaults = true }
 
 pub data Page {
   items: List<Item>,
@@ -26,5 +35,10 @@ pub fn serve(plan: Plan, edit feed: List<Candidate>, cursor: Size, size: PageSiz
 
 fn item_at(plan: Plan, feed: [Candidate], position: Size) -> Item {
   entry = feed[position]
-  Item { position, video: entry.video, list: plan.sources[entry.source].list }
+  Item {
+    position,
+    video: entry.video,
+    list: plan.sources[entry.source].list,
+    relaxed: spacing.broken_by(plan.rules, feed[..position], entry.video),
+  }
 }

@@ -16,3 +16,5 @@ pub fn creators(max: Span, window: Span) -> Rule {
 }
 
 pub fn topics(max: Span, window: Span) -> Rule { Rule { name: "topics", per: :topic, max, window } }
+
+pub fn optional(rule: Rule) -> Rule { Rule { ..rule, optional: true } }

@@ -16,6 +16,7 @@ pub data Rule {
   only: Name? = none,  // limits just this creator or topic, and not each of them
   max: Span,
   window: Span,
+  optional: Bool = false,
 }
 
 pub type Rules = List<Rule> where it.size <= max_rules
@@ -46,4 +47,26 @@ pub fn Tally.new(rule: Rule, feed: [Candidate]) -> Tally {
 pub fn Tally.objects_to(self, video: Video) -> Bool {
   group = @rule.group_of(video) else return false
   (@counts.get(group) else 0) >= @rule.max
+}
+
+// Returns what it costs to place the video next, or none if a required rule forbids that. Each rule
+// is one bit, so breaking one costs more than breaking all of those that are listed after it.
+pub fn penalty(tallies: [Tally], video: Video) -> Int? {
+  require tallies.size <= max_rules
+
+  var cost = 0
+  for tally in tallies {
+    cost *= 2
+    if tally.objects_to(video) {
+      if not tally.rule.optional { return none }
+      cost += 1
+    }
+  }
+
+  cost
+}
+
+// Returns the names of the rules that the video breaks by coming after `feed`.
+pub fn broken_by(rules: [Rule], feed: [Candidate], video: Video) -> List<Name> {
+  rules.filter(rule => Tally(rule, feed).objects_to(video)).map(rule => rule.name)
 }
