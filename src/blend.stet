@@ -2,6 +2,7 @@
 // it can't matter where one page ends and the next begins.
 import json { Json }
 import ./plan { Candidate, Plan }
+import ./pool { Pool }
 import ./spacing { Tally }
 import ./video { Name }
 
@@ -32,7 +33,7 @@ data Choice { index: Size, penalty: Int, turn: Int }
 // Takes the candidate with the least penalty, then the soonest turn, and then the best rank. One
 // that's passed over keeps its rank, and is tried again at the next position.
 fn next(plan: Plan, feed: [Candidate]) -> Step {
-  placed = Set.of(feed.map(entry => entry.video.id[..]))
+  available = Pool(plan.candidates, feed)
   tallies = plan.rules.map(rule => Tally(rule, feed))
   turns = turns_after(plan, feed)
 
@@ -42,14 +43,14 @@ fn next(plan: Plan, feed: [Candidate]) -> Step {
 
     // Most candidates can't beat one that fits, so they aren't looked up.
     if best is some(leader) and leader.penalty == 0 and leader.turn <= turn { continue }
-    if placed.has(candidate.video.id) { continue }
+    if not available.offers(candidate.video) { continue }
     penalty = spacing.penalty(tallies, candidate.video) else continue
     if best is some(leader) and (leader.penalty, leader.turn) <= (penalty, turn) { continue }
     best = Choice { index, penalty, turn }
   }
 
   if best is some(winner) { return :place(plan.candidates[winner.index]) }
-  :end(ending(plan.candidates.filter(candidate => not placed.has(candidate.video.id)), tallies))
+  :end(ending(plan.candidates.filter(candidate => available.offers(candidate.video)), tallies))
 }
 
 // Says why none of the waiting candidates could be placed.

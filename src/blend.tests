@@ -102,3 +102,17 @@ test "a required rule is never relaxed, and only it is blamed for the end" {
   pinned = plan_of([(1, "a1:x b1:x b2:x")], [optional(topics(1, 2)), creators(1, 2)])
   expect play(pinned) == ("a1 b1", blocked_by(["creators"]))
 }
+
+test "an episode waits for the earlier ones, in whichever list they are" {
+  pinned = plan_of([(9, "a3/s3 a2/s2 b1"), (1, "c1 a1/s1")])
+  expect play(pinned) == ("b1 c1 a1 a2 a3", :exhausted)
+}
+
+test "an episode doesn't wait for one that's missing, has its number or is in another series" {
+  expect play(plan_of([(1, "a9/s9 b5/t5 a4/s4 c4/s4")])) == ("b5 a4 c4 a9", :exhausted)
+}
+
+test "episodes stay in order even if that ends the feed" {
+  pinned = plan_of([(1, "a1/s1 a2/s2 b3/s3")], [creators(1, 2)])
+  expect play(pinned) == ("a1", blocked_by(["creators"]))
+}

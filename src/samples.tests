@@ -1,14 +1,19 @@
 // Short ways to write the tests' videos, lists and rules.
 import ./spacing { Rule, Span }
-import ./video { Ranking, Video }
+import ./video { Episode, Ranking, Video }
 
-// In "a1 b1:news", each word is a video's id, whose first letter is the creator, and then any
-// topic.
+// Each word is a video, and the first letter of its id is its creator. So "a1" is by a, "a1:news"
+// also has a topic, and "a1/s2" or "a1:news/s2" is episode 2 of the series s.
 pub fn ranking(words: Str) -> Ranking { words.words().map(word => video(word)) }
 
 fn video(word: Str) -> Video {
-  (id, topic) = word.cut(':')
-  Video { id, creator: id[..1], topic }
+  (rest, part) = word.cut('/')
+  (id, topic) = rest.cut(':')
+  Video { id, creator: id[..1], topic, episode: part.map(text => episode(text)) }
+}
+
+fn episode(text: Str) -> Episode {
+  Episode { series: text[..1], number: text[1..].parse_digits(10) else panic("not a number") }
 }
 
 pub fn creators(max: Span, window: Span) -> Rule {

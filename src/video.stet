@@ -7,7 +7,9 @@ const max_list_size = 2_000
 // Names are compared byte for byte.
 pub type Name = Text where 1 <= it.size <= max_name_size
 
-pub data Video is Json { id: Name, creator: Name, topic: Name? = none }
+pub data Episode { series: Name, number: Size }
+
+pub data Video is Json { id: Name, creator: Name, topic: Name? = none, episode: Episode? = none }
 
 // The best suggestion comes first.
 pub type Ranking = List<Video> where it.size <= max_list_size
