@@ -1,5 +1,5 @@
-// Chooses the video for each position. A choice depends only on the plan and on the feed so far, so
-// it can't matter where one page ends and the next begins.
+// Chooses the video for each position. A choice depends only on the plan, the hidden creators and
+// the feed so far, so it can't matter where one page ends and the next begins.
 import json { Json }
 import ./plan { Candidate, Plan }
 import ./pool { Pool }
@@ -7,7 +7,7 @@ import ./spacing { Tally }
 import ./video { Name }
 
 pub type Ending =
-  | exhausted         // No video is left.
+  | exhausted         // No video is left, apart from those that a hide rules out.
   | blocked(Blocked)  // Videos are left, but each would break a required rule.
 
 pub Ending is Json { tag = :member("reason") }
@@ -17,9 +17,9 @@ pub data Blocked { rules: List<Name> }
 pub type Step = place(Candidate) | end(Ending)
 
 // Adds to the feed until it has `size` videos. If it ends before that, this returns why.
-pub fn extend(plan: Plan, edit feed: List<Candidate>, size: Int) -> Ending? {
+pub fn extend(plan: Plan, hidden: Set<Name>, edit feed: List<Candidate>, size: Int) -> Ending? {
   while feed.size < size {
-    match next(plan, feed) {
+    match next(plan, hidden, feed) {
       :place(candidate) => feed.push(candidate)
       :end(reason) => return reason
     }
@@ -32,8 +32,8 @@ data Choice { index: Size, penalty: Int, turn: Int }
 
 // Takes the candidate with the least penalty, then the soonest turn, and then the best rank. One
 // that's passed over keeps its rank, and is tried again at the next position.
-fn next(plan: Plan, feed: [Candidate]) -> Step {
-  available = Pool(plan.candidates, feed)
+fn next(plan: Plan, hidden: Set<Name>, feed: [Candidate]) -> Step {
+  available = Pool(plan.candidates, hidden, feed)
   tallies = plan.rules.map(rule => Tally(rule, feed))
   turns = turns_after(plan, feed)
 

@@ -13,7 +13,7 @@ fn ids(feed: [Candidate]) -> Text { feed.map(entry => entry.video.id).join(" ") 
 // Returns the whole feed, and why it ended.
 fn play(pinned: Plan) -> (Text, Ending?) {
   var feed = List<Candidate>()
-  ending = extend(pinned, edit feed, 100)
+  ending = extend(pinned, Set(), edit feed, 100)
   (ids(feed), ending)
 }
 
@@ -36,7 +36,7 @@ test "a video's first description is the one that counts" {
   var other = samples.ranking("a1")
   other[0].creator = "z"
   var feed = List<Candidate>()
-  _ = extend(plan.pin(sources, [samples.ranking("a1"), other], []), edit feed, 9)
+  _ = extend(plan.pin(sources, [samples.ranking("a1"), other], []), Set(), edit feed, 9)
   expect feed.map(entry => (entry.source, entry.video.creator)) == [(1, "a")]
 }
 
@@ -47,7 +47,7 @@ test "the shares are met exactly after each round" (a: SmallShare, b: SmallShare
   pinned = plan_of([(a, lists[0]), (b, lists[1]), (c, lists[2])])
   var feed = List<Candidate>()
   for round in 1..=3 {
-    expect extend(pinned, edit feed, round * (a + b + c)) is none
+    expect extend(pinned, Set(), edit feed, round * (a + b + c)) is none
     taken = List.filled_by(3, source => feed.count(entry => entry.source == source))
     expect taken == [round * a, round * b, round * c]
   }

@@ -173,3 +173,32 @@ test "a video says which rules were relaxed for it, on a rewind too" {
     expect send("a", page_request(session, 1, 1)).ends_with(`"relaxed":["gap"]}],"next":2}`)
   })
 }
+
+fn hide_request(session: Str, creator: Str) -> Text {
+  json.object().put("op", "hide").put("session", session).put("creator", creator).finish()
+}
+
+test "a hide that races with a page comes wholly before or after it" {
+  with_server(() => {
+    put_all("a1 b1 a2 c1")
+    session = open()
+    sign_in("b")
+    (first, hid) = simulate(
+      only: [],
+      () => tasks.all(
+        () => send("a", page_request(session, 0, 2)),
+        () => send("b", hide_request(session, "a")),
+      ),
+    )
+    expect hid == ok
+
+    if ids_in(first) == "a1 b1" {
+      expect send("a", page_request(session, 0, 1))
+        == `{"reply":"page","items":[{"position":0,"hidden":true}],"next":1}`
+      expect ids_in(send("a", page_request(session, 1, 9))) == "b1 c1"
+    } else {
+      expect ids_in(first) == "b1 c1"
+      expect ids_in(send("a", page_request(session, 0, 9))) == "b1 c1"
+    }
+  })
+}

@@ -9,10 +9,12 @@ const max_page_size = 100
 
 pub type PageSize = Int where 1 <= it <= max_page_size
 
+// A position whose creator was hidden after it was served has only `position` and `hidden`.
 pub data Item {
   position: Size,
-  video: Video,
-  list: Name,
+  hidden: Bool = false,
+  video: Video? = none,
+  list: Name? = none,
   relaxed: List<Name> = [],  // the optional rules that it breaks
 }
 
@@ -25,16 +27,25 @@ pub data Page {
 }
 
 // Returns the page that begins at position `cursor`, and adds any new positions to the feed.
-pub fn serve(plan: Plan, edit feed: List<Candidate>, cursor: Size, size: PageSize) -> Page {
+pub fn serve(
+  plan: Plan,
+  hidden: Set<Name>,
+  edit feed: List<Candidate>,
+  cursor: Size,
+  size: PageSize,
+) -> Page {
   require cursor <= feed.size
 
-  end = blend.extend(plan, edit feed, cursor + size)
+  end = blend.extend(plan, hidden, edit feed, cursor + size)
   next = min(cursor + size, feed.size)
-  Page { items: List.filled_by(next - cursor, i => item_at(plan, feed, cursor + i)), next, end }
+  items = List.filled_by(next - cursor, i => item_at(plan, hidden, feed, cursor + i))
+  Page { items, next, end }
 }
 
-fn item_at(plan: Plan, feed: [Candidate], position: Size) -> Item {
+fn item_at(plan: Plan, hidden: Set<Name>, feed: [Candidate], position: Size) -> Item {
   entry = feed[position]
+  if hidden.has(entry.video.creator) { return Item { position, hidden: true } }
+
   Item {
     position,
     video: entry.video,

@@ -36,3 +36,7 @@ pub fn pin(sources: Sources, rankings: [Ranking], rules: Rules) -> Plan {
 
   Plan { sources, rules, candidates }
 }
+
+pub fn Plan.has_creator(self, creator: Name) -> Bool {
+  @candidates.any(candidate => candidate.video.creator == creator)
+}

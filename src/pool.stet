@@ -1,13 +1,15 @@
 // Which of a session's videos may come next, if the spacing rules let them.
 import ./plan { Candidate }
-import ./video { Video }
+import ./video { Name, Video }
 
 pub type Pool {
-  placed: Set<Str>,     // the ids of the videos in the feed
-  due: Map<Str, Size>,  // for each series, the earliest episode that hasn't been placed
+  hidden: read Set<Name>,  // creators
+  placed: Set<Str>,        // the ids of the videos in the feed
+  due: Map<Str, Size>,     // for each series, the earliest episode that hasn't been placed
 }
 
-pub fn Pool.new(candidates: [Candidate], feed: [Candidate]) -> Pool {
+// A hidden creator's episode still holds back the later ones, so that nobody is skipped past it.
+pub fn Pool.new(candidates: [Candidate], hidden: Set<Name>, feed: [Candidate]) -> Pool {
   placed = Set.of(feed.map(entry => entry.video.id[..]))
   var due = Map<Str, Size>()
   for candidate in candidates {
@@ -17,12 +19,12 @@ pub fn Pool.new(candidates: [Candidate], feed: [Candidate]) -> Pool {
     due[episode.series] = episode.number
   }
 
-  Pool { placed, due }
+  Pool { hidden, placed, due }
 }
 
 // `video` is one of the candidates that the pool was made from.
 pub fn Pool.offers(self, video: Video) -> Bool {
-  if @placed.has(video.id) { return false }
+  if @placed.has(video.id) or @hidden.has(video.creator) { return false }
   episode = video.episode else return true
   @due.get(episode.series) == episode.number
 }

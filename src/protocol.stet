@@ -14,7 +14,12 @@ pub Greeting is Json { tag = :member("op") }
 pub data SignIn { token: Text }
 
 // Any later line.
-pub type Request = put_list(PutList) | remove_list(RemoveList) | open(Open) | page(GetPage)
+pub type Request =
+  | put_list(PutList)
+  | remove_list(RemoveList)
+  | open(Open)
+  | page(GetPage)
+  | hide(Hide)
 
 pub Request is Json { tag = :member("op") }
 
@@ -22,6 +27,7 @@ pub data PutList { list: Name, videos: Ranking }
 pub data RemoveList { list: Name }
 pub data Open { viewer: Name, sources: Sources, rules: Rules = [] }
 pub data GetPage { session: Text, cursor: Size, size: PageSize }
+pub data Hide { session: Text, creator: Name }
 
 pub type Reply = ok | opened(Opened) | page(Page) | error(Problem)
 

@@ -9,7 +9,7 @@ import ./video { Name, Ranking }
 
 data RankedList { videos: Ranking }
 
-data Session { viewer: Name }
+data Session { viewer: Name, hidden: Set<Name> = Set() }
 
 // A session's plan and feed are kept apart from it, since a change rewrites a whole row.
 pub type State {
@@ -57,16 +57,25 @@ pub fn State.open(edit self, id: Str, viewer: Name, sources: Sources, rules: Rul
 }
 
 pub fn State.page(edit self, id: Str, cursor: Size, size: PageSize) -> Page fails Problem {
-  _ = @session(id)
+  session = @session(id)
   var feed = @served.all().under(id).values()
   served = feed.size
   if cursor > served {
     fail Problem { code: :bad_cursor, message: "the cursor can be at most {served}" }
   }
 
-  page = @plans.read(id, pinned => pages.serve(pinned, edit feed, cursor, size))
+  page = @plans.read(id, pinned => pages.serve(pinned, session.hidden, edit feed, cursor, size))
     else panic("every session has a plan")
   for position in served..feed.size { @served.insert((id, position), feed[position]) }
 
   page
+}
+
+pub fn State.hide(edit self, id: Str, creator: Name) fails Problem {
+  var session = @session(id)
+  has_videos =
+    @plans.read(id, pinned => pinned.has_creator(creator)) else panic("every session has a plan")
+
+  // Any other name would change nothing, and would let the set grow without limit.
+  if has_videos and session.hidden.add(creator) { @sessions.put(id, session) }
 }

@@ -13,8 +13,9 @@ fn State.open_on_all(edit self, id: Str, viewer: Name) {
   @open(id, viewer, [Source { list: "all", share: 1 }], [])
 }
 
+// A hidden position is "-".
 fn State.ids(edit self, id: Str, cursor: Size, size: PageSize) -> Text {
-  @page(id, cursor, size).items.map(item => item.video.id).join(" ")
+  @page(id, cursor, size).items.map(item => item.video?.id else "-").join(" ")
 }
 
 test "a cursor can go back to any served position, and not beyond them" {
@@ -58,4 +59,29 @@ test "the store refuses to change or remove a served position" {
 
   saved_state.run_rules(before, after, edit tx)
   expect tx.broken_rule is not none
+}
+
+test "a hidden creator gets no new positions, and their old ones come back empty" {
+  var state = with_session("a1 b1 a2 c1 a3 d1")
+  expect state.ids("s", 0, 3) == "a1 b1 a2"
+  for creator in ["a", "a", "nobody"] { state.hide("s", creator) }
+
+  expect state.ids("s", 0, 9) == "- b1 - c1 d1"
+  expect state.page("s", 5, 1).end == :exhausted
+  expect state.session("s").hidden == Set.of<Name>(["a"])
+}
+
+test "a hide is for one session" {
+  var state = with_session("a1 b1")
+  state.hide("s", "a")
+  state.open_on_all("t", "ann")
+  expect state.ids("t", 0, 9) == "a1 b1"
+  expect state.hide("u", "a") fails Problem { code: :unknown_session, .. }
+}
+
+test "hiding an episode's creator doesn't skip ahead to the later episodes" {
+  var state = with_session("a1/s1 b2/s2 c1")
+  state.hide("s", "a")
+  expect state.ids("s", 0, 9) == "c1"
+  expect state.page("s", 1, 1).end == :exhausted
 }

@@ -79,6 +79,7 @@ fn run(edit state: State, edit tx: Tx, request: Request) -> Reply fails Problem 
       return :opened(Opened { session })
     }
     :page(get) => return :page(state.page(get.session, get.cursor, get.size))
+    :hide(hide) => state.hide(hide.session, hide.creator)
   }
 
   :ok
