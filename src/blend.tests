@@ -5,7 +5,7 @@ import ./spacing { Rule, Rules }
 // Each list is its share and its videos.
 fn plan_of(lists: [(Share, Str)], rules: Rules = []) -> Plan {
   sources = lists.map(((share, _)) => Source { list: "list", share })
-  plan.pin(sources, lists.map(((_, words)) => samples.ranking(words)), rules)
+  plan.pin(sources, lists.map(((_, words)) => samples.ranking(words)), rules, Set())
 }
 
 fn ids(feed: [Candidate]) -> Text { feed.map(entry => entry.video.id).join(" ") }
@@ -36,7 +36,7 @@ test "a video's first description is the one that counts" {
   var other = samples.ranking("a1")
   other[0].creator = "z"
   var feed = List<Candidate>()
-  _ = extend(plan.pin(sources, [samples.ranking("a1"), other], []), Set(), edit feed, 9)
+  _ = extend(plan.pin(sources, [samples.ranking("a1"), other], [], Set()), Set(), edit feed, 9)
   expect feed.map(entry => (entry.source, entry.video.creator)) == [(1, "a")]
 }
 

@@ -2,8 +2,9 @@
 import json
 import tasks
 import server/scenarios {
-  checkpoint, power_loss, send_sigterm, set_disk_fault, start, stored_rows, write_bytes,
+  checkpoint, close, power_loss, send_sigterm, set_disk_fault, start, write_bytes,
 }
+import server/scenarios_disk { disk_store_rows }
 import ./samples
 
 with scenarios
@@ -70,7 +71,7 @@ test "a list is saved, or the client is told that it wasn't" {
     set_disk_fault(:full)
     expect is_error(send("a", put_news.replace("news", "more")), "try_later")
     set_disk_fault(:ok)
-    expect stored_rows("lists").size == 1
+    expect disk_store_rows("lists").size == 1
   })
 }
 
@@ -81,7 +82,7 @@ test "nothing runs without the right token" {
     reply = write_bytes("stranger", "{first_line}\n{put_news}\n", 1s)
     expect is_error(reply.bytes().utf8_lossy(), "denied")
     expect reply.is_closed()
-    expect stored_rows("lists").size == 0
+    expect disk_store_rows("lists").size == 0
   })
 }
 
@@ -108,7 +109,7 @@ test "a line that isn't JSON closes the connection, and the lines after it aren'
     reply = write_bytes("a", "HELLO\n{put_news}\n", 1s)
     expect is_error(reply.bytes().utf8_lossy(), "not_json")
     expect reply.is_closed()
-    expect stored_rows("lists").size == 0
+    expect disk_store_rows("lists").size == 0
   })
 }
 
@@ -199,6 +200,47 @@ test "a hide that races with a page comes wholly before or after it" {
     } else {
       expect ids_in(first) == "b1 c1"
       expect ids_in(send("a", page_request(session, 0, 9))) == "b1 c1"
+    }
+  })
+}
+
+fn commit_request(session: Str, videos: [Text]) -> Text {
+  json.object().put("op", "commit").put("session", session).put("videos", videos).finish()
+}
+
+// This runs many times, with a crash, a power loss or a disk fault at each write in turn.
+test "whatever fails, a commit is saved whole or not at all, and a confirmed one is kept" {
+  with_server(() => {
+    put_all("a1 b1 c1")
+    session = open()
+    expect ids_in(send("a", page_request(session, 0, 3))) == "a1 b1 c1"
+    reply = simulate(() => send("a", commit_request(session, ["a1", "c1"])))
+
+    close("a")
+    sign_in("a")
+    later = ids_in(send("a", page_request(open(), 0, 9)))
+    if reply == ok {
+      expect later == "b1"
+    } else if is_error(reply, "try_later") {
+      expect later == "a1 b1 c1"
+    } else {
+      expect later is "b1" | "a1 b1 c1"
+    }
+  })
+}
+
+test "whatever fails, a page that was sent is still there after its creator is hidden" {
+  with_server(() => {
+    put_all("a1 b1 c1")
+    session = open()
+    reply = simulate(() => send("a", page_request(session, 0, 2)))
+
+    close("a")
+    sign_in("a")
+    expect send("a", hide_request(session, "a")) == ok
+    if reply.starts_with(`{"reply":"page"`) {
+      expect ids_in(reply) == "a1 b1"
+      expect ids_in(send("a", page_request(session, 1, 9))) == "b1 c1"
     }
   })
 }

@@ -21,8 +21,9 @@ pub data Plan {
   candidates: List<Candidate>,  // in order of source, and then of rank
 }
 
-// `rankings` has the videos of each source. A video in several lists is a candidate in each.
-pub fn pin(sources: Sources, rankings: [Ranking], rules: Rules) -> Plan {
+// `rankings` has the videos of each source. A video in several lists is a candidate in each, unless
+// its id is in `seen`.
+pub fn pin(sources: Sources, rankings: [Ranking], rules: Rules, seen: Set<Name>) -> Plan {
   require rankings.size == sources.size
 
   // Lists may disagree about a video. Its first description is used for all of them, so that it
@@ -30,6 +31,7 @@ pub fn pin(sources: Sources, rankings: [Ranking], rules: Rules) -> Plan {
   var described = Map<Name, Video>(), candidates = List<Candidate>()
   for source, ranking in rankings {
     for video in ranking {
+      if seen.has(video.id) { continue }
       candidates.push(Candidate { source, video: described.get_or_insert(video.id, video) })
     }
   }

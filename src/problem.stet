@@ -9,5 +9,6 @@ pub type Code =
   | unknown_list     // No list has that name.
   | unknown_session  // There's no such session.
   | bad_cursor       // The cursor is past what the session has served.
+  | not_served       // A commit names a video that the session hasn't served.
   | try_later        // The server is full or busy, and nothing was changed.
   | unconfirmed      // The change may or may not have been saved.

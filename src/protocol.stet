@@ -20,6 +20,7 @@ pub type Request =
   | open(Open)
   | page(GetPage)
   | hide(Hide)
+  | commit(Commit)
 
 pub Request is Json { tag = :member("op") }
 
@@ -28,6 +29,7 @@ pub data RemoveList { list: Name }
 pub data Open { viewer: Name, sources: Sources, rules: Rules = [] }
 pub data GetPage { session: Text, cursor: Size, size: PageSize }
 pub data Hide { session: Text, creator: Name }
+pub data Commit { session: Text, videos: List<Name> }
 
 pub type Reply = ok | opened(Opened) | page(Page) | error(Problem)
 

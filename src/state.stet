@@ -11,12 +11,15 @@ data RankedList { videos: Ranking }
 
 data Session { viewer: Name, hidden: Set<Name> = Set() }
 
+data Seen {}
+
 // A session's plan and feed are kept apart from it, since a change rewrites a whole row.
 pub type State {
   lists: store.Table<Name, RankedList> = store.Table(),
   sessions: store.Table<Text, Session> = store.Table(),
   plans: store.Table<Text, Plan> = store.Table(),
-  served: store.Table<(Text, Int), Candidate> = store.Table(),  // by session and position
+  served: store.Table<(Text, Int), Candidate> = store.Table(),          // by session and position
+  seen: store.Table<(Name, Name), Seen, store.OnDisk> = store.Table(),  // by viewer and video
 }
 
 pub State is store.Tables
@@ -31,6 +34,7 @@ pub State is saved_state.Stored {
       ((id, _), earlier, _) => earlier is none or not after.sessions.has(id),
     )
     tx.guard_rule("a served position stays as it is while its session lasts", positions_are_fixed)
+    tx.guard_rule("a commit is never forgotten", after.seen.all_old_rows(before.seen, _ => false))
   }
 }
 
@@ -52,8 +56,15 @@ fn State.session(self, id: Str) -> Session fails Problem {
 
 pub fn State.open(edit self, id: Str, viewer: Name, sources: Sources, rules: Rules) fails Problem {
   rankings = sources.map(source => @ranking(source.list))
+  var seen = Set<Name>()
+  for ranking in rankings {
+    for video in ranking {
+      if @seen.has((viewer, video.id)) { seen.add(video.id) }
+    }
+  }
+
   @sessions.insert(id, Session { viewer })
-  @plans.insert(id, plan.pin(sources, rankings, rules))
+  @plans.insert(id, plan.pin(sources, rankings, rules, seen))
 }
 
 pub fn State.page(edit self, id: Str, cursor: Size, size: PageSize) -> Page fails Problem {
@@ -78,4 +89,17 @@ pub fn State.hide(edit self, id: Str, creator: Name) fails Problem {
 
   // Any other name would change nothing, and would let the set grow without limit.
   if has_videos and session.hidden.add(creator) { @sessions.put(id, session) }
+}
+
+// Records that the viewer was shown these videos. Sessions that are already open aren't affected.
+pub fn State.commit(edit self, id: Str, videos: [Name]) fails Problem {
+  viewer = @session(id).viewer
+  served = Set.of(@served.all().under(id).map(row => row.value().video.id))
+  if videos.first_where(video => not served.has(video)) is some(stray) {
+    fail Problem { code: :not_served, message: "this session hasn't served {stray}" }
+  }
+
+  for video in videos {
+    if not @seen.has((viewer, video)) { @seen.insert((viewer, video), Seen {}) }
+  }
 }

@@ -85,3 +85,43 @@ test "hiding an episode's creator doesn't skip ahead to the later episodes" {
   expect state.ids("s", 0, 9) == "c1"
   expect state.page("s", 1, 1).end == :exhausted
 }
+
+test "a viewer's later sessions skip what was committed, and not what was only served" {
+  var state = with_session("a1 b1 c1 d1")
+  state.open_on_all("earlier", "ann")
+  expect state.ids("s", 0, 3) == "a1 b1 c1"
+  state.commit("s", ["c1", "a1", "a1"])
+  state.commit("s", ["a1"])
+  state.open_on_all("later", "ann")
+  state.open_on_all("other", "bo")
+
+  expect state.ids("later", 0, 9) == "b1 d1"
+  for id in ["s", "earlier", "other"] { expect state.ids(id, 0, 9) == "a1 b1 c1 d1" }
+}
+
+test "a commit that names an unserved video records nothing" {
+  var state = with_session("a1 b1")
+  expect state.ids("s", 0, 1) == "a1"
+  expect state.commit("s", ["a1", "b1"]) fails Problem { code: :not_served, .. }
+  state.open_on_all("t", "ann")
+  expect state.ids("t", 0, 9) == "a1 b1"
+}
+
+test "a committed episode doesn't hold back the next one" {
+  var state = with_session("a3/s3 a2/s2 a1/s1")
+  expect state.ids("s", 0, 1) == "a1"
+  state.commit("s", ["a1"])
+  state.open_on_all("t", "ann")
+  expect state.ids("t", 0, 9) == "a2 a3"
+}
+
+test "the store refuses to forget a commit" {
+  var before = with_session("a1")
+  expect before.ids("s", 0, 1) == "a1"
+  before.commit("s", ["a1"])
+
+  var after = copy before, tx = saved_state.fake_tx("", Moment.epoch())
+  after.seen.remove(("ann", "a1"))
+  saved_state.run_rules(before, after, edit tx)
+  expect tx.broken_rule is not none
+}

@@ -80,6 +80,7 @@ fn run(edit state: State, edit tx: Tx, request: Request) -> Reply fails Problem 
     }
     :page(get) => return :page(state.page(get.session, get.cursor, get.size))
     :hide(hide) => state.hide(hide.session, hide.creator)
+    :commit(commit) => state.commit(commit.session, commit.videos)
   }
 
   :ok
