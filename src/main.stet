@@ -9,7 +9,7 @@ import server/config
 import server/listener
 import server/saved_state
 import server/saved_state_disk
-import ./state { database }
+import ./state { close_expired_sessions, database }
 import ./talk
 
 data Options is cli.Cli {
@@ -25,6 +25,7 @@ fn serve(address: net.Address, tokens: config.Tokens) {
     port => Console.line("listening on {address.line_with_port(port)}"),
     connection => talk.handle_connection(edit connection, tokens),
     talk.send_goodbye,
+    background: close_expired_sessions,
   )
   if not has_listened { tasks.quit(1) }
 }

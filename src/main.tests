@@ -2,7 +2,7 @@
 import json
 import tasks
 import server/scenarios {
-  checkpoint, close, power_loss, send_sigterm, set_disk_fault, start, write_bytes,
+  checkpoint, close, move_clock, power_loss, send_sigterm, set_disk_fault, start, wait, write_bytes,
 }
 import server/scenarios_disk { disk_store_rows }
 import ./samples
@@ -242,5 +242,33 @@ test "whatever fails, a page that was sent is still there after its creator is h
       expect ids_in(reply) == "a1 b1"
       expect ids_in(send("a", page_request(session, 1, 9))) == "b1 c1"
     }
+  })
+}
+
+test "a session ends when it's closed, or a day after it was opened" {
+  with_server(() => {
+    put_all("a1")
+    closed = open()
+    left_open = open()
+    expect send("a", json.object().put("op", "close").put("session", closed).finish()) == ok
+    expect is_error(send("a", page_request(closed, 0, 1)), "unknown_session")
+
+    move_clock(24h - 1m)
+    wait(5s)
+    expect ids_in(send("a", page_request(left_open, 0, 1))) == "a1"
+    wait(1m)
+    expect is_error(send("a", page_request(left_open, 0, 1)), "unknown_session")
+    expect disk_store_rows("plans").size == 0 and disk_store_rows("served").size == 0
+  })
+}
+
+test "a rewind still works when the disk is full" {
+  with_server(() => {
+    put_all("a1 b1")
+    session = open()
+    expect ids_in(send("a", page_request(session, 0, 1))) == "a1"
+    set_disk_fault(:full)
+    expect is_error(send("a", page_request(session, 1, 1)), "try_later")
+    expect ids_in(send("a", page_request(session, 0, 1))) == "a1"
   })
 }

@@ -7,7 +7,7 @@ pub type Code =
   | too_long         // The line is over the size limit.
   | bad_request      // A field is missing, unknown or out of range.
   | unknown_list     // No list has that name.
-  | unknown_session  // There's no such session.
+  | unknown_session  // The session never existed, was closed or has expired.
   | bad_cursor       // The cursor is past what the session has served.
   | not_served       // A commit names a video that the session hasn't served.
   | try_later        // The server is full or busy, and nothing was changed.

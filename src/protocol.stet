@@ -21,6 +21,7 @@ pub type Request =
   | page(GetPage)
   | hide(Hide)
   | commit(Commit)
+  | close(Close)
 
 pub Request is Json { tag = :member("op") }
 
@@ -30,6 +31,7 @@ pub data Open { viewer: Name, sources: Sources, rules: Rules = [] }
 pub data GetPage { session: Text, cursor: Size, size: PageSize }
 pub data Hide { session: Text, creator: Name }
 pub data Commit { session: Text, videos: List<Name> }
+pub data Close { session: Text }
 
 pub type Reply = ok | opened(Opened) | page(Page) | error(Problem)
 

@@ -1,4 +1,5 @@
 // The stored data, and what each request does to it.
+import server/jobs
 import server/saved_state
 import server/store
 import ./pages { Page, PageSize }
@@ -7,16 +8,28 @@ import ./problem { Problem }
 import ./spacing { Rules }
 import ./video { Name, Ranking }
 
+const session_lifetime = 24h
+const max_sessions_per_viewer = 100
+
 data RankedList { videos: Ranking }
 
-data Session { viewer: Name, hidden: Set<Name> = Set() }
+data Session { viewer: Name, expires: Moment, hidden: Set<Name> = Set() }
+
+data SessionIndexes { expiry: store.Due, by_viewer: store.Index<(Name, Moment)> }
+
+SessionIndexes is store.Indexes<Text, Session> {
+  fn add_keys(edit self, _id: Text, session: Session) {
+    @expiry.add(session.expires)
+    @by_viewer.add((session.viewer, session.expires))
+  }
+}
 
 data Seen {}
 
 // A session's plan and feed are kept apart from it, since a change rewrites a whole row.
 pub type State {
   lists: store.Table<Name, RankedList> = store.Table(),
-  sessions: store.Table<Text, Session> = store.Table(),
+  sessions: store.Table<Text, Session, store.InMemory, SessionIndexes> = store.Table(),
   plans: store.Table<Text, Plan> = store.Table(),
   served: store.Table<(Text, Int), Candidate> = store.Table(),          // by session and position
   seen: store.Table<(Name, Name), Seen, store.OnDisk> = store.Table(),  // by viewer and video
@@ -54,7 +67,8 @@ fn State.session(self, id: Str) -> Session fails Problem {
   @sessions.get(id) else fail Problem { code: :unknown_session, message: "there's no such session" }
 }
 
-pub fn State.open(edit self, id: Str, viewer: Name, sources: Sources, rules: Rules) fails Problem {
+pub fn State.open(edit self, id: Str, viewer: Name, sources: Sources, rules: Rules, now: Moment)
+    fails Problem {
   rankings = sources.map(source => @ranking(source.list))
   var seen = Set<Name>()
   for ranking in rankings {
@@ -63,7 +77,11 @@ pub fn State.open(edit self, id: Str, viewer: Name, sources: Sources, rules: Rul
     }
   }
 
-  @sessions.insert(id, Session { viewer })
+  // Refusing would lock a viewer out for a day if their client never closed its sessions.
+  oldest_first = @sessions.all_by(it => it.by_viewer).under(viewer).keys()
+  if oldest_first.size >= max_sessions_per_viewer { @close(oldest_first[0]) }
+
+  @sessions.insert(id, Session { viewer, expires: now + session_lifetime })
   @plans.insert(id, plan.pin(sources, rankings, rules, seen))
 }
 
@@ -102,4 +120,20 @@ pub fn State.commit(edit self, id: Str, videos: [Name]) fails Problem {
   for video in videos {
     if not @seen.has((viewer, video)) { @seen.insert((viewer, video), Seen {}) }
   }
+}
+
+// Closing a session that's already gone does nothing, so it's safe to repeat.
+pub fn State.close(edit self, id: Str) {
+  @sessions.remove(id)
+  @plans.remove(id)
+  for key in @served.all().under(id).keys() { @served.remove(key) }
+}
+
+// Runs until the server stops.
+pub fn close_expired_sessions() {
+  jobs.when_due(
+    database,
+    state => state.sessions.times(it => it.expiry),
+    (state, _, id) => state.close(id),
+  )
 }

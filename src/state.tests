@@ -9,8 +9,8 @@ fn with_session(videos: Str) -> State {
   state
 }
 
-fn State.open_on_all(edit self, id: Str, viewer: Name) {
-  @open(id, viewer, [Source { list: "all", share: 1 }], [])
+fn State.open_on_all(edit self, id: Str, viewer: Name, now: Moment = Moment.epoch()) {
+  @open(id, viewer, [Source { list: "all", share: 1 }], [], now)
 }
 
 // A hidden position is "-".
@@ -124,4 +124,28 @@ test "the store refuses to forget a commit" {
   after.seen.remove(("ann", "a1"))
   saved_state.run_rules(before, after, edit tx)
   expect tx.broken_rule is not none
+}
+
+test "closing a session removes its rows, and keeps its commits and the other sessions" {
+  var state = with_session("a1 b1")
+  state.open_on_all("s2", "ann")
+  for id in ["s", "s2"] { expect state.ids(id, 0, 2) == "a1 b1" }
+
+  state.commit("s", ["a1"])
+  for _ in 0..2 { state.close("s") }
+
+  expect state.page("s", 0, 1) fails Problem { code: :unknown_session, .. }
+  expect state.plans.all().keys() == ["s2"]
+  expect state.served.all().keys() == [("s2", 0), ("s2", 1)]
+  expect state.seen.has(("ann", "a1"))
+}
+
+test "a viewer's 101st session closes their oldest, and nobody else's" {
+  var state = with_session("a1")
+  state.open_on_all("bo's", "bo")
+  for n in 1..100 { state.open_on_all("{n}", "ann", Moment.from_seconds(n)) }
+
+  expect state.sessions.has("s")
+  state.open_on_all("100", "ann", Moment.from_seconds(100))
+  expect not state.sessions.has("s") and state.sessions.size() == 101
 }

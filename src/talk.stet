@@ -75,12 +75,13 @@ fn run(edit state: State, edit tx: Tx, request: Request) -> Reply fails Problem 
     :remove_list(remove) => state.remove_list(remove.list)
     :open(open) => {
       session = tx.new_id()
-      state.open(session, open.viewer, open.sources, open.rules)
+      state.open(session, open.viewer, open.sources, open.rules, tx.now)
       return :opened(Opened { session })
     }
     :page(get) => return :page(state.page(get.session, get.cursor, get.size))
     :hide(hide) => state.hide(hide.session, hide.creator)
     :commit(commit) => state.commit(commit.session, commit.videos)
+    :close(close) => state.close(close.session)
   }
 
   :ok
