@@ -1,0 +1,138 @@
+#!/usr/bin/env python3
+"""Runs the built server on real sockets: the largest requests, many clients, a kill and SIGTERM.
+
+The test runner sets PROGRAM and PORT, and starts this in an empty folder.
+"""
+import json
+import os
+import secrets
+import socket
+import subprocess
+import time
+from concurrent.futures import ThreadPoolExecutor
+from contextlib import contextmanager
+
+PORT = int(os.environ["PORT"])
+TOKEN = secrets.token_hex(16)
+
+
+@contextmanager
+def running_server():
+    server = subprocess.Popen(
+        [os.environ["PROGRAM"], "--listen", f"127.0.0.1:{PORT}"],
+        env={**os.environ, "TOKENS": f"test:{TOKEN}"},
+        stdout=subprocess.PIPE,
+    )
+    try:
+        assert server.stdout.readline().startswith(b"listening on")
+        yield server
+    finally:
+        server.kill()
+        server.wait()
+
+
+class Client:
+    def __init__(self):
+        self.socket = socket.create_connection(("127.0.0.1", PORT), timeout=60)
+        self.replies = self.socket.makefile("rb")
+        self.slowest = {}
+        self.call("sign_in", token=TOKEN)
+
+    def send(self, line):
+        self.socket.sendall(line.encode() + b"\n")
+        return json.loads(self.replies.readline())
+
+    def call(self, op, **fields):
+        start = time.monotonic()
+        reply = self.send(json.dumps({"op": op, **fields}))
+        self.slowest[op] = max(self.slowest.get(op, 0), round(time.monotonic() - start, 3))
+        assert reply["reply"] != "error", (op, reply)
+        return reply
+
+    def open(self, viewer, lists, rules=()):
+        sources = [{"list": name, "share": n + 1} for n, name in enumerate(lists)]
+        return self.call("open", viewer=viewer, sources=sources, rules=rules)["session"]
+
+    def read_all(self, session, size):
+        """Returns the ids of the whole feed, and why it ended."""
+        ids = []
+        while True:
+            page = self.call("page", session=session, cursor=len(ids), size=size)
+            ids += [item["video"]["id"] for item in page["items"]]
+            if "end" in page:
+                return ids, page["end"]["reason"]
+
+
+def longest(name):
+    return str(name).rjust(64, "x")
+
+
+def longest_video(n):
+    episode = {"series": longest(n), "number": 1}
+    return {"id": longest(n), "creator": longest(n % 3), "topic": longest(n % 2), "episode": episode}
+
+
+def largest_session():
+    """Every video breaks the rules, so each position has to weigh all 16,000 candidates."""
+    client = Client()
+    lists = [f"large{n}" for n in range(8)]
+    for n, name in enumerate(lists):
+        client.call("put_list", list=name, videos=[longest_video(n * 2000 + i) for i in range(2000)])
+    rules = [
+        {"name": f"r{n}", "per": ["creator", "topic"][n % 2], "max": 1, "window": 1000, "optional": True}
+        for n in range(8)
+    ]
+    session = client.open("large", lists, rules)
+    for cursor in range(0, 300, 100):
+        items = client.call("page", session=session, cursor=cursor, size=100)["items"]
+        assert len(items) == 100
+    assert len(items[-1]["relaxed"]) == 8
+    client.call("hide", session=session, creator=longest(2))
+    client.call("close", session=session)
+    print("slowest requests, in seconds:", client.slowest)
+
+
+def longest_lines():
+    client = Client()
+    name = "\x01" * 64  # JSON writes each of these as six bytes.
+    video = {"id": name, "creator": name, "topic": name, "episode": {"series": name, "number": 2**56}}
+    client.call("put_list", list=name, videos=[video] * 2000)
+    too_many = {"op": "put_list", "list": name, "videos": [video] * 2001}
+    assert client.send(json.dumps(too_many))["code"] == "bad_request"
+    many_names = {"op": "commit", "session": "s", "videos": ["a"] * 1_000_000}
+    assert client.send(json.dumps(many_names, separators=(",", ":")))["reply"] == "error"
+    assert client.send("[" + "0," * 2_000_000 + "0]")["code"] == "bad_request"
+    assert client.send(" " * (4 * 2**20 + 1))["code"] == "too_long"
+
+
+def watch_half(viewer):
+    """Reads a whole feed, in pages whose size depends on the viewer, and commits every other video."""
+    client = Client()
+    gap = {"name": "gap", "per": "creator", "max": 1, "window": 3}
+    session = client.open(f"viewer{viewer}", ["odd", "even"], [gap])
+    ids, reason = client.read_all(session, 5 + viewer)
+    assert reason == "exhausted" and len(set(ids)) == len(ids) == 200
+    client.call("commit", session=session, videos=ids[::2])
+    return session, ids
+
+
+with running_server():
+    largest_session()
+    longest_lines()
+    client = Client()
+    videos = [{"id": f"v{n}", "creator": f"c{n % 40}"} for n in range(200)]
+    client.call("put_list", list="even", videos=videos[::2])
+    client.call("put_list", list="odd", videos=videos[1::2])
+    with ThreadPoolExecutor(50) as pool:
+        watched = list(pool.map(watch_half, range(50)))
+    assert all(ids == watched[0][1] for _, ids in watched)
+
+# That server was killed, so this one has only what was saved.
+with running_server() as server:
+    client = Client()
+    for viewer, (session, ids) in enumerate(watched):
+        assert client.read_all(session, 100) == (ids, "exhausted")
+        rest, _ = client.read_all(client.open(f"viewer{viewer}", ["odd", "even"]), 100)
+        assert sorted(rest) == sorted(ids[1::2])
+    server.terminate()
+    assert server.wait(10) == 0
