@@ -4,7 +4,7 @@ import json { Json }
 import ./plan { Candidate, Plan }
 import ./pool { Pool }
 import ./spacing { Tally }
-import ./video { Name }
+import ./video { Name, Video }
 
 pub type Ending =
   | exhausted         // No video is left, apart from those that a hide rules out.
@@ -15,6 +15,33 @@ pub Ending is Json { tag = :member("reason") }
 pub data Blocked { rules: List<Name> }
 
 pub type Step = place(Candidate) | end(Ending)
+
+// Whether the video could come next, if optional rules were relaxed for it.
+pub spec fn is_allowed(plan: Plan, hidden: Set<Name>, feed: [Candidate], video: Video) -> Bool {
+  pool.is_ready(plan.candidates, hidden, feed, video)
+    and spacing.keeps_required(plan.rules, feed, video)
+}
+
+// Whether it could come next with no rule relaxed.
+pub spec fn fits(plan: Plan, hidden: Set<Name>, feed: [Candidate], video: Video) -> Bool {
+  pool.is_ready(plan.candidates, hidden, feed, video) and spacing.keeps_all(plan.rules, feed, video)
+}
+
+pub spec fn is_fair_step(plan: Plan, hidden: Set<Name>, feed: [Candidate], step: Step) -> Bool {
+  match step {
+    :place(chosen) => plan.candidates.has(chosen)
+      and is_allowed(plan, hidden, feed, chosen.video)
+      and every other in plan.candidates {
+        if fits(plan, hidden, feed, other.video) { fits(plan, hidden, feed, chosen.video) }
+      }
+    :end(reason) => (every other in plan.candidates {
+      not is_allowed(plan, hidden, feed, other.video)
+    })
+      and (reason is :blocked(_)) == any other in plan.candidates {
+        pool.is_ready(plan.candidates, hidden, feed, other.video)
+      }
+  }
+}
 
 // Adds to the feed until it has `size` videos. If it ends before that, this returns why.
 pub fn extend(plan: Plan, hidden: Set<Name>, edit feed: List<Candidate>, size: Int) -> Ending? {
@@ -33,12 +60,28 @@ data Choice { index: Size, penalty: Int, turn: Int }
 // Takes the candidate with the least penalty, then the soonest turn, and then the best rank. One
 // that's passed over keeps its rank, and is tried again at the next position.
 fn next(plan: Plan, hidden: Set<Name>, feed: [Candidate]) -> Step {
+  claim is_fair_step(plan, hidden, feed, result)
+
   available = Pool(plan.candidates, hidden, feed)
   tallies = plan.rules.map(rule => Tally(rule, feed))
   turns = turns_after(plan, feed)
 
   var best: Choice? = none
   for index, candidate in plan.candidates {
+    invariant if best is some(leader) {
+      leader.index < plan.candidates.size
+        and leader.penalty >= 0
+        and is_allowed(plan, hidden, feed, plan.candidates[leader.index].video)
+        and (leader.penalty == 0) == fits(plan, hidden, feed, plan.candidates[leader.index].video)
+    }
+
+    invariant every other in plan.candidates[..index] {
+      (if is_allowed(plan, hidden, feed, other.video) { best is not none })
+        and if fits(plan, hidden, feed, other.video) {
+          best is some(leader) and leader.penalty == 0
+        }
+    }
+
     turn = turns[candidate.source]
 
     // Most candidates can't beat one that fits, so they aren't looked up.

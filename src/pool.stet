@@ -2,6 +2,26 @@
 import ./plan { Candidate }
 import ./video { Name, Video }
 
+pub spec fn is_placed(feed: [Candidate], id: Str) -> Bool {
+  any entry in feed { entry.video.id == id }
+}
+
+pub spec fn is_earlier_episode(a: Video, b: Video) -> Bool {
+  a.episode is some(x) and b.episode is some(y) and x.series == y.series and x.number < y.number
+}
+
+// A video is ready if it's new, its creator isn't hidden, and its earlier episodes are all placed.
+pub spec fn is_ready(
+  candidates: [Candidate],
+  hidden: Set<Name>,
+  feed: [Candidate],
+  video: Video,
+) -> Bool {
+  not is_placed(feed, video.id) and not hidden.has(video.creator) and every other in candidates {
+    if is_earlier_episode(other.video, video) { is_placed(feed, other.video.id) }
+  }
+}
+
 pub type Pool {
   hidden: read Set<Name>,  // creators
   placed: Set<Str>,        // the ids of the videos in the feed
@@ -10,9 +30,28 @@ pub type Pool {
 
 // A hidden creator's episode still holds back the later ones, so that nobody is skipped past it.
 pub fn Pool.new(candidates: [Candidate], hidden: Set<Name>, feed: [Candidate]) -> Pool {
+  claim every candidate in candidates {
+    result.offers(candidate.video) == is_ready(candidates, hidden, feed, candidate.video)
+  }
+
   placed = Set.of(feed.map(entry => entry.video.id[..]))
   var due = Map<Str, Size>()
-  for candidate in candidates {
+  for done, candidate in candidates {
+    invariant every other in candidates[..done] {
+      if other.video.episode is some(part) and not placed.has(other.video.id) {
+        due.get(part.series) is some(earliest) and earliest <= part.number
+      }
+    }
+
+    invariant every series, earliest in due {
+      any other in candidates {
+        other.video.episode is some(part)
+          and part.series == series
+          and part.number == earliest
+          and not placed.has(other.video.id)
+      }
+    }
+
     episode = candidate.video.episode else continue
     if placed.has(candidate.video.id) { continue }
     if due.get(episode.series) is some(earliest) and earliest <= episode.number { continue }

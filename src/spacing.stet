@@ -21,6 +21,34 @@ pub data Rule {
 
 pub type Rules = List<Rule> where it.size <= max_rules
 
+// Whether the rule counts this video toward the creator or topic `group`.
+pub spec fn Rule.counts(self, video: Video, group: Str) -> Bool {
+  belongs = match @per {
+    :creator => video.creator == group
+    :topic => video.topic is some(topic) and topic == group
+  }
+
+  belongs and if @only is some(only) { only == group }
+}
+
+// How many of the videos that share a window with the next position count toward `group`.
+pub spec fn Rule.crowd(self, feed: [Candidate], group: Str) -> Int {
+  feed[max(feed.size - (@window - 1), 0)..].count(entry => @counts(entry.video, group))
+}
+
+pub spec fn Rule.is_broken_by(self, feed: [Candidate], video: Video) -> Bool {
+  group = if @per is :creator { video.creator } else { video.topic else "" }
+  @counts(video, group) and @crowd(feed, group) >= @max
+}
+
+pub spec fn keeps_required(rules: [Rule], feed: [Candidate], video: Video) -> Bool {
+  every rule in rules { rule.optional or not rule.is_broken_by(feed, video) }
+}
+
+pub spec fn keeps_all(rules: [Rule], feed: [Candidate], video: Video) -> Bool {
+  every rule in rules { not rule.is_broken_by(feed, video) }
+}
+
 // Returns the creator or topic that the video counts toward, or none if the rule ignores it.
 fn Rule.group_of(self, video: Video) -> Str? {
   group: Str = match @per {
@@ -35,8 +63,16 @@ fn Rule.group_of(self, video: Video) -> Str? {
 pub type Tally { pub readonly rule: read Rule, counts: Map<Str, Int> }
 
 pub fn Tally.new(rule: Rule, feed: [Candidate]) -> Tally {
+  claim result.rule == rule
+  claim every video: Video { result.objects_to(video) == rule.is_broken_by(feed, video) }
+
+  recent = feed.last_items(rule.window - 1)
   var counts = Map<Str, Int>()
-  for entry in feed.last_items(rule.window - 1) {
+  for done, entry in recent {
+    invariant every name: Str {
+      (counts.get(name) else 0) == recent[..done].count(each => rule.counts(each.video, name))
+    }
+
     if rule.group_of(entry.video) is some(group) { counts.increment(group) }
   }
 
@@ -53,6 +89,11 @@ pub fn Tally.objects_to(self, video: Video) -> Bool {
 // is one bit, so breaking one costs more than breaking all of those that are listed after it.
 pub fn penalty(tallies: [Tally], video: Video) -> Int? {
   require tallies.size <= max_rules
+  claim (result is none)
+    == tallies.any(tally => tally.objects_to(video) and not tally.rule.optional)
+  claim if result is some(cost) {
+    cost >= 0 and (cost > 0) == tallies.any(tally => tally.objects_to(video))
+  }
 
   var cost = 0
   for tally in tallies {
@@ -68,5 +109,7 @@ pub fn penalty(tallies: [Tally], video: Video) -> Int? {
 
 // Returns the names of the rules that the video breaks by coming after `feed`.
 pub fn broken_by(rules: [Rule], feed: [Candidate], video: Video) -> List<Name> {
+  claim result == rules.filter(rule => rule.is_broken_by(feed, video)).map(rule => rule.name)
+
   rules.filter(rule => Tally(rule, feed).objects_to(video)).map(rule => rule.name)
 }
