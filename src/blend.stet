@@ -3,6 +3,7 @@
 import json { Json }
 import ./plan { Candidate, Plan }
 import ./pool { Pool }
+import ./soundness { is_sound }
 import ./spacing { Tally }
 import ./video { Name, Video }
 
@@ -27,27 +28,61 @@ pub spec fn fits(plan: Plan, hidden: Set<Name>, feed: [Candidate], video: Video)
   pool.is_ready(plan.candidates, hidden, feed, video) and spacing.keeps_all(plan.rules, feed, video)
 }
 
-pub spec fn is_fair_step(plan: Plan, hidden: Set<Name>, feed: [Candidate], step: Step) -> Bool {
-  match step {
-    :place(chosen) => plan.candidates.has(chosen)
-      and is_allowed(plan, hidden, feed, chosen.video)
-      and every other in plan.candidates {
-        if fits(plan, hidden, feed, other.video) { fits(plan, hidden, feed, chosen.video) }
-      }
-    :end(reason) => (every other in plan.candidates {
-      not is_allowed(plan, hidden, feed, other.video)
-    })
-      and (reason is :blocked(_)) == any other in plan.candidates {
-        pool.is_ready(plan.candidates, hidden, feed, other.video)
-      }
-  }
+// A rule is relaxed only if it's optional, and only if no candidate fits.
+pub spec fn is_fair_choice(
+  plan: Plan,
+  hidden: Set<Name>,
+  feed: [Candidate],
+  chosen: Candidate,
+) -> Bool {
+  plan.candidates.has(chosen)
+    and is_allowed(plan, hidden, feed, chosen.video)
+    and every other in plan.candidates {
+      if fits(plan, hidden, feed, other.video) { fits(plan, hidden, feed, chosen.video) }
+    }
+}
+
+// The feed ends only if no candidate is allowed, and is called blocked exactly if one is ready.
+pub spec fn is_fair_ending(
+  plan: Plan,
+  hidden: Set<Name>,
+  feed: [Candidate],
+  reason: Ending,
+) -> Bool {
+  (every other in plan.candidates { not is_allowed(plan, hidden, feed, other.video) })
+    and (reason is :blocked(_))
+      == any other in plan.candidates { pool.is_ready(plan.candidates, hidden, feed, other.video) }
 }
 
 // Adds to the feed until it has `size` videos. If it ends before that, this returns why.
 pub fn extend(plan: Plan, hidden: Set<Name>, edit feed: List<Candidate>, size: Int) -> Ending? {
+  claim feed.size >= (old feed).size and feed[..(old feed).size] == old feed
+  claim if is_sound(plan, old feed) { is_sound(plan, feed) }
+  claim every at in (old feed).size..feed.size {
+    is_fair_choice(plan, hidden, feed[..at], feed[at])
+  }
+
+  claim match result {
+    none => feed.size == max(size, (old feed).size)
+    some(reason) => feed.size < size and is_fair_ending(plan, hidden, feed, reason)
+  }
+
   while feed.size < size {
+    invariant (old feed).size <= feed.size <= max(size, (old feed).size)
+    invariant feed[..(old feed).size] == old feed
+    invariant if is_sound(plan, old feed) { is_sound(plan, feed) }
+    invariant every at in (old feed).size..feed.size {
+      is_fair_choice(plan, hidden, feed[..at], feed[at])
+    }
+
     match next(plan, hidden, feed) {
-      :place(candidate) => feed.push(candidate)
+      :place(candidate) => {
+        prove if is_sound(plan, feed) { is_sound(plan, feed + [candidate]) } by {
+          soundness.stays_sound(plan, hidden, feed, candidate)
+        }
+
+        feed.push(candidate)
+      }
       :end(reason) => return reason
     }
   }
@@ -60,7 +95,10 @@ data Choice { index: Size, penalty: Int, turn: Int }
 // Takes the candidate with the least penalty, then the soonest turn, and then the best rank. One
 // that's passed over keeps its rank, and is tried again at the next position.
 fn next(plan: Plan, hidden: Set<Name>, feed: [Candidate]) -> Step {
-  claim is_fair_step(plan, hidden, feed, result)
+  claim match result {
+    :place(chosen) => is_fair_choice(plan, hidden, feed, chosen)
+    :end(reason) => is_fair_ending(plan, hidden, feed, reason)
+  }
 
   available = Pool(plan.candidates, hidden, feed)
   tallies = plan.rules.map(rule => Tally(rule, feed))

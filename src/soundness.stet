@@ -1,0 +1,67 @@
+// What must never be wrong with a feed, stated of the whole feed and not of how it was chosen.
+import ./plan { Candidate, Plan }
+import ./pool { is_earlier_episode }
+import ./spacing { Rule }
+import ./video { Name }
+
+spec fn has_no_repeats(feed: [Candidate]) -> Bool {
+  every later in 0..feed.size {
+    every earlier in 0..later { feed[earlier].video.id != feed[later].video.id }
+  }
+}
+
+// No window, wherever it falls, has too many of one creator or topic.
+spec fn obeys(rule: Rule, feed: [Candidate]) -> Bool {
+  every end in 0..=feed.size {
+    every group: Str {
+      feed[max(end - rule.window, 0)..end].count(entry => rule.counts(entry.video, group))
+        <= rule.max
+    }
+  }
+}
+
+// Each episode comes after all of the earlier ones in the session's lists.
+spec fn has_episodes_in_order(plan: Plan, feed: [Candidate]) -> Bool {
+  every at in 0..feed.size {
+    every other in plan.candidates {
+      if is_earlier_episode(other.video, feed[at].video) {
+        pool.is_placed(feed[..at], other.video.id)
+      }
+    }
+  }
+}
+
+pub spec fn is_sound(plan: Plan, feed: [Candidate]) -> Bool {
+  has_no_repeats(feed)
+    and has_episodes_in_order(plan, feed)
+    and every rule in plan.rules { rule.optional or obeys(rule, feed) }
+}
+
+pub proof fn starts_sound(plan: Plan) { claim is_sound(plan, []) }
+
+pub proof fn stays_sound(plan: Plan, hidden: Set<Name>, feed: [Candidate], next: Candidate) {
+  require is_sound(plan, feed)
+  require pool.is_ready(plan.candidates, hidden, feed, next.video)
+  require spacing.keeps_required(plan.rules, feed, next.video)
+  claim is_sound(plan, feed + [next])
+
+  prove has_no_repeats(feed + [next])
+  prove has_episodes_in_order(plan, feed + [next])
+  prove every rule in plan.rules {
+    if not rule.optional { obeys(rule, feed + [next]) }
+  } by {
+    if not rule.optional { still_obeys(rule, feed, next) }
+  }
+}
+
+proof fn still_obeys(rule: Rule, feed: [Candidate], next: Candidate) {
+  require obeys(rule, feed), not rule.is_broken_by(feed, next.video)
+  claim obeys(rule, feed + [next])
+
+  prove every group: Str { rule.crowd(feed, group) <= rule.max }
+  prove every group: Str {
+    (feed + [next])[max(feed.size + 1 - rule.window, 0)..feed.size + 1].count(
+      entry => rule.counts(entry.video, group)
+    ) == rule.crowd(feed, group) + if rule.counts(next.video, group) { 1 } else { 0 }
+  }
+}
