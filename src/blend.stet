@@ -62,6 +62,11 @@ pub fn extend(plan: Plan, hidden: Set<Name>, edit feed: List<Candidate>, size: I
     is_fair_choice(plan, hidden, feed[..at], feed[at])
   }
 
+  claim every at in (old feed).size..feed.size {
+    next(plan, hidden, feed[..at]) == :place(feed[at])
+  }
+
+  claim if result is some(reason) { next(plan, hidden, feed) == :end(reason) }
   claim match result {
     none => feed.size == max(size, (old feed).size)
     some(reason) => feed.size < size and is_fair_ending(plan, hidden, feed, reason)
@@ -70,6 +75,10 @@ pub fn extend(plan: Plan, hidden: Set<Name>, edit feed: List<Candidate>, size: I
   while feed.size < size {
     invariant (old feed).size <= feed.size <= max(size, (old feed).size)
     invariant feed[..(old feed).size] == old feed
+    invariant every at in (old feed).size..feed.size {
+      next(plan, hidden, feed[..at]) == :place(feed[at])
+    }
+
     invariant if is_sound(plan, old feed) { is_sound(plan, feed) }
     invariant every at in (old feed).size..feed.size {
       is_fair_choice(plan, hidden, feed[..at], feed[at])
@@ -88,6 +97,23 @@ pub fn extend(plan: Plan, hidden: Set<Name>, edit feed: List<Candidate>, size: I
   }
 
   none
+}
+
+// Two clients start from the same feed, and extend it by pages of any sizes. By `extend`'s claims,
+// each new position holds what `next` chose. So they agree for as far as both have read.
+pub proof fn page_sizes_dont_matter(
+  plan: Plan,
+  hidden: Set<Name>,
+  start: Size,
+  short: [Candidate],
+  long: [Candidate],
+) {
+  require start <= short.size <= long.size, short[..start] == long[..start]
+  require every at in start..short.size { next(plan, hidden, short[..at]) == :place(short[at]) }
+  require every at in start..long.size { next(plan, hidden, long[..at]) == :place(long[at]) }
+  claim short == long[..short.size]
+
+  prove every at in start..=short.size { short[..at] == long[..at] }
 }
 
 data Choice { index: Size, penalty: Int, turn: Int }

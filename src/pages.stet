@@ -2,6 +2,7 @@
 import json { Json }
 import ./blend { Ending }
 import ./plan { Candidate, Plan }
+import ./soundness { is_sound }
 import ./spacing
 import ./video { Name, Video }
 
@@ -26,6 +27,19 @@ pub data Page {
   end: Ending?,  // why the page is short, if it is
 }
 
+// Whether the item is a true account of that position, and keeps a hidden creator's video back.
+spec fn shows(item: Item, plan: Plan, hidden: Set<Name>, feed: [Candidate], position: Int) -> Bool {
+  video = feed[position].video
+  broken = plan.rules.filter(rule => rule.is_broken_by(feed[..position], video))
+  item.position == position
+    and item.hidden == hidden.has(video.creator)
+    and if item.hidden {
+      item.video is none
+    } else {
+      item.video == video and item.relaxed == broken.map(rule => rule.name)
+    }
+}
+
 // Returns the page that begins at position `cursor`, and adds any new positions to the feed.
 pub fn serve(
   plan: Plan,
@@ -35,6 +49,14 @@ pub fn serve(
   size: PageSize,
 ) -> Page {
   require cursor <= feed.size
+  claim feed.size >= (old feed).size and feed[..(old feed).size] == old feed
+  claim if is_sound(plan, old feed) { is_sound(plan, feed) }
+  claim result.next == cursor + result.items.size and result.next <= feed.size
+  claim every i, item in result.items { shows(item, plan, hidden, feed, cursor + i) }
+  claim match result.end {
+    none => result.items.size == size
+    some(reason) => result.next == feed.size and blend.is_fair_ending(plan, hidden, feed, reason)
+  }
 
   end = blend.extend(plan, hidden, edit feed, cursor + size)
   next = min(cursor + size, feed.size)

@@ -21,16 +21,41 @@ pub data Plan {
   candidates: List<Candidate>,  // in order of source, and then of rank
 }
 
+spec fn has_video(candidates: [Candidate], id: Str) -> Bool {
+  any candidate in candidates { candidate.video.id == id }
+}
+
 // `rankings` has the videos of each source. A video in several lists is a candidate in each, unless
 // its id is in `seen`.
 pub fn pin(sources: Sources, rankings: [Ranking], rules: Rules, seen: Set<Name>) -> Plan {
   require rankings.size == sources.size
+  claim result.sources == sources and result.rules == rules
+  claim every candidate in result.candidates { not seen.has(candidate.video.id) }
+  claim every ranking in rankings {
+    every video in ranking { seen.has(video.id) or has_video(result.candidates, video.id) }
+  }
 
   // Lists may disagree about a video. Its first description is used for all of them, so that it
   // can't get around a rule by coming from another list.
   var described = Map<Name, Video>(), candidates = List<Candidate>()
   for source, ranking in rankings {
-    for video in ranking {
+    invariant every id, video in described { video.id == id }
+    invariant every candidate in candidates { not seen.has(candidate.video.id) }
+    invariant every earlier in rankings[..source] {
+      every video in earlier { seen.has(video.id) or has_video(candidates, video.id) }
+    }
+
+    for rank, video in ranking {
+      invariant every id, each in described { each.id == id }
+      invariant every candidate in candidates { not seen.has(candidate.video.id) }
+      invariant every earlier in rankings[..source] {
+        every each in earlier { seen.has(each.id) or has_video(candidates, each.id) }
+      }
+
+      invariant every each in ranking[..rank] {
+        seen.has(each.id) or has_video(candidates, each.id)
+      }
+
       if seen.has(video.id) { continue }
       candidates.push(Candidate { source, video: described.get_or_insert(video.id, video) })
     }
