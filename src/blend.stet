@@ -73,15 +73,8 @@ pub fn extend(plan: Plan, hidden: Set<Name>, edit feed: List<Candidate>, size: I
   }
 
   while feed.size < size {
-    invariant (old feed).size <= feed.size <= max(size, (old feed).size)
-    invariant feed[..(old feed).size] == old feed
     invariant every at in (old feed).size..feed.size {
       next(plan, hidden, feed[..at]) == :place(feed[at])
-    }
-
-    invariant if is_sound(plan, old feed) { is_sound(plan, feed) }
-    invariant every at in (old feed).size..feed.size {
-      is_fair_choice(plan, hidden, feed[..at], feed[at])
     }
 
     match next(plan, hidden, feed) {

@@ -40,13 +40,8 @@ pub fn pin(sources: Sources, rankings: [Ranking], rules: Rules, seen: Set<Name>)
   var described = Map<Name, Video>(), candidates = List<Candidate>()
   for source, ranking in rankings {
     invariant every id, video in described { video.id == id }
-    invariant every candidate in candidates { not seen.has(candidate.video.id) }
-    invariant every earlier in rankings[..source] {
-      every video in earlier { seen.has(video.id) or has_video(candidates, video.id) }
-    }
 
     for rank, video in ranking {
-      invariant every id, each in described { each.id == id }
       invariant every candidate in candidates { not seen.has(candidate.video.id) }
       invariant every earlier in rankings[..source] {
         every each in earlier { seen.has(each.id) or has_video(candidates, each.id) }

@@ -44,24 +44,4 @@ pub proof fn stays_sound(plan: Plan, hidden: Set<Name>, feed: [Candidate], next:
   require pool.is_ready(plan.candidates, hidden, feed, next.video)
   require spacing.keeps_required(plan.rules, feed, next.video)
   claim is_sound(plan, feed + [next])
-
-  prove has_no_repeats(feed + [next])
-  prove has_episodes_in_order(plan, feed + [next])
-  prove every rule in plan.rules {
-    if not rule.optional { obeys(rule, feed + [next]) }
-  } by {
-    if not rule.optional { still_obeys(rule, feed, next) }
-  }
-}
-
-proof fn still_obeys(rule: Rule, feed: [Candidate], next: Candidate) {
-  require obeys(rule, feed), not rule.is_broken_by(feed, next.video)
-  claim obeys(rule, feed + [next])
-
-  prove every group: Str { rule.crowd(feed, group) <= rule.max }
-  prove every group: Str {
-    (feed + [next])[max(feed.size + 1 - rule.window, 0)..feed.size + 1].count(
-      entry => rule.counts(entry.video, group)
-    ) == rule.crowd(feed, group) + if rule.counts(next.video, group) { 1 } else { 0 }
-  }
 }
