@@ -13,7 +13,8 @@ import ./protocol { Greeting, Opened, Reply, Request }
 import ./state { State, database }
 
 const max_greeting_size = 1_024
-const max_line_size = 4 << 20  // The longest list fits, even if its names are all escapes.
+const max_line_size = 4 << 20       // The longest list fits, even if its names are all escapes.
+const largest_open_size = 32 << 20  // The memory that it takes to pin and save the most videos.
 
 pub const options: listener.Options = listener.Options {
   idle_timeout: 5m,
@@ -55,6 +56,11 @@ fn sign_in(socket: net.Conn, line: [u8], tokens: config.Tokens) fails Problem {
 }
 
 fn respond(request: Request) -> Reply fails Problem {
+  // New lists and sessions are refused early, which leaves room for the open sessions to go on.
+  if request is :put_list(_) | :open(_) and not config.has_memory_for_growth(largest_open_size) {
+    fail Problem { code: :try_later, message: "memory is short" }
+  }
+
   database.change(
     rules.no_caller(),
     (state, tx) => run(edit state, edit tx, request),

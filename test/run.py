@@ -1,5 +1,5 @@
 #!/usr/bin/env python3
-"""Runs the built server on real sockets: the largest requests, many clients, a kill and SIGTERM.
+"""Runs the built server on real sockets: the largest requests, many clients, a kill and low memory.
 
 The test runner sets PROGRAM and PORT, and starts this in an empty folder.
 """
@@ -17,10 +17,10 @@ TOKEN = secrets.token_hex(16)
 
 
 @contextmanager
-def running_server():
+def running_server(**settings):
     server = subprocess.Popen(
         [os.environ["PROGRAM"], "--listen", f"127.0.0.1:{PORT}"],
-        env={**os.environ, "TOKENS": f"test:{TOKEN}"},
+        env={**os.environ, "TOKENS": f"test:{TOKEN}", **settings},
         stdout=subprocess.PIPE,
     )
     try:
@@ -105,6 +105,24 @@ def longest_lines():
     assert client.send(" " * (4 * 2**20 + 1))["code"] == "too_long"
 
 
+def fill_memory():
+    """Opens the largest sessions until one is refused. Those that are open have to go on working."""
+    client = Client()
+    sources = [{"list": f"large{n}", "share": 1} for n in range(8)]
+    request = json.dumps({"op": "open", "viewer": "greedy", "sources": sources})
+    sessions = []
+    while (reply := client.send(request))["reply"] == "opened":
+        sessions.append(reply["session"])
+        assert len(sessions) < 100
+    assert reply["code"] == "try_later"
+    client.call("page", session=sessions[0], cursor=0, size=100)
+    client.call("hide", session=sessions[0], creator=longest(1))
+    client.call("commit", session=sessions[0], videos=[longest(0)])
+    for session in sessions:
+        client.call("close", session=session)
+    assert client.send(request)["reply"] == "opened"
+
+
 def watch_half(viewer):
     """Reads a whole feed, in pages whose size depends on the viewer, and commits every other video."""
     client = Client()
@@ -128,11 +146,12 @@ with running_server():
     assert all(ids == watched[0][1] for _, ids in watched)
 
 # That server was killed, so this one has only what was saved.
-with running_server() as server:
+with running_server(STET_MEMORY="300M") as server:
     client = Client()
     for viewer, (session, ids) in enumerate(watched):
         assert client.read_all(session, 100) == (ids, "exhausted")
         rest, _ = client.read_all(client.open(f"viewer{viewer}", ["odd", "even"]), 100)
         assert sorted(rest) == sorted(ids[1::2])
+    fill_memory()
     server.terminate()
     assert server.wait(10) == 0
