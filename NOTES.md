@@ -20,3 +20,18 @@
 5. The feed doesn't end while a video still fits, and it says why it ended.
 6. Once I've hidden a creator, that session never sends me their videos again.
 7. What I've committed is left out of my later sessions, even after a crash, and nothing else is.
+
+## Other rules that a user would notice
+- A list's next video is due at (videos taken + 1/2) / share, and a tie goes to the source that's
+  named first. A list that had to wait catches up, and one that runs out leaves its share to the rest.
+- A video in several lists counts toward the one that supplied it. If they describe it differently,
+  the first description in the first source is used.
+- The blend doesn't look ahead, so it may end as blocked where another order would have fitted more.
+- A topic rule doesn't count a video that has no topic, though that video takes up a position.
+- An episode doesn't wait for one that's missing from the session's lists, was committed before the
+  session opened, or has the same number.
+- An episode whose creator was hidden before it was served still holds back the later ones. If only
+  those are left, the feed is exhausted.
+- A commit is refused whole if it names a video that its session hasn't served. It doesn't affect
+  sessions that are already open.
+- Names are compared byte for byte, and a request with an unknown field is refused.

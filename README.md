@@ -1,4 +1,106 @@
 # Varied video feed
 
-A server that blends ranked lists of videos into one feed, and serves it in stable pages. It speaks
-lines of JSON over TCP.
+A server that blends ranked lists of videos into one feed, and serves it in stable pages. It spaces
+out creators, limits topics and keeps episodes in order, across pages and rewinds. It speaks lines
+of JSON over TCP.
+
+## Try it
+
+    stet build
+    export TOKEN=$(python3 -c 'import secrets; print(secrets.token_hex(16))')
+    TOKENS=app:$TOKEN tmp/main --listen 127.0.0.1:9000 --data data &
+
+Once it says that it's listening, in bash:
+
+    exec 3<> /dev/tcp/127.0.0.1/9000
+    ask() { echo "$1" >&3; read -r reply <&3; echo "$reply"; }
+    ask '{"op":"sign_in","token":"'$TOKEN'"}'
+    ask '{"op":"put_list","list":"top","videos":[{"id":"a1","creator":"al"},{"id":"a2","creator":"al"},{"id":"a3","creator":"al"}]}'
+    ask '{"op":"put_list","list":"new","videos":[{"id":"b1","creator":"bo"}]}'
+    ask '{"op":"open","viewer":"ann","sources":[{"list":"top","share":4},{"list":"new","share":1}],"rules":[{"name":"gap","per":"creator","max":1,"window":2}]}'
+    session=$(echo "$reply" | cut -d'"' -f8)
+    ask '{"op":"page","session":"'$session'","cursor":0,"size":5}'
+    ask '{"op":"commit","session":"'$session'","videos":["a1","b1"]}'
+
+The page is one line, which is spread out here. a2 had to wait for b1, and nothing is left to come
+between a2 and a3.
+
+    {"reply":"page","items":[
+      {"position":0,"video":{"id":"a1","creator":"al"},"list":"top"},
+      {"position":1,"video":{"id":"b1","creator":"bo"},"list":"new"},
+      {"position":2,"video":{"id":"a2","creator":"al"},"list":"top"}
+    ],"next":3,"end":{"reason":"blocked","rules":["gap"]}}
+
+## The protocol
+
+Each request gets one reply, in order, once its change is on disk. The reply is `{"reply":"ok"}`
+unless the table gives another.
+
+| `op` | Fields | What it does |
+|-|-|-|
+| `sign_in` | `token` | Has to be the first line, and only that. |
+| `put_list` | `list`, `videos` | Saves or replaces a ranked list, best first. |
+| `remove_list` | `list` | Removes a list, if it's there. |
+| `open` | `viewer`, `sources`, `rules` (optional) | Pins the lists as they are now, less what the viewer has committed. Replies `opened`, with a `session`. |
+| `page` | `session`, `cursor`, `size` | Replies `page`, with `items`, the `next` cursor, and `end` if the page is short. |
+| `hide` | `session`, `creator` | Leaves that creator out for the rest of the session. |
+| `commit` | `session`, `videos` | Records the ids that were really shown, so that the viewer's later sessions skip them. |
+| `close` | `session` | Ends a session, if it's there. Otherwise it ends 24 hours after it was opened. |
+
+- **A video** has an `id` and a `creator`, and may have a `topic` and an `episode`, such as
+  `{"series":"s","number":2}`.
+- **A source** has a `list`, and a `share` of the feed relative to the other sources.
+- **A rule** has a `name`, and allows at most `max` videos `per` `"creator"` or `"topic"` in any
+  `window` positions in a row. `"only":"news"` limits just that one, and `"optional":true` lets the
+  rule be relaxed.
+- **A cursor** is a position, counted from 0. To rewind, ask for an earlier one. It can't be past
+  the furthest `next` that the session has given.
+- **An item** has `relaxed`, with the rules' names, if it breaks any. If its creator has since been
+  hidden, it's just `{"position":7,"hidden":true}`.
+- **The end** has the `reason` `exhausted`, or `blocked` with the required `rules` in the way. To go
+  on, commit and open another session.
+- **An error** is `{"reply":"error","code":…,"message":…}`, and src/problem.stet explains each code.
+  The connection is closed after a failed sign-in, `not_json` or `too_long`, and after five idle
+  minutes. Any request is safe to repeat, though a repeated `open` makes a second session.
+
+Each position goes to the list that's furthest behind its share, among those with a video that
+fits, and that list gives its best one. The videos that it passes over keep their rank. If nothing
+fits, optional rules give way, the last listed first. If that isn't enough, the feed ends.
+
+A token may act for any viewer, and the connection isn't encrypted, so the server is for a video
+service's own programs, on a private network.
+
+## Limits
+
+A name or an id has 1 to 64 bytes, a list up to 2,000 videos, a page 1 to 100, and a line up to
+4 MiB. A session has 1 to 8 sources and up to 8 rules, and `share`, `max` and `window` go from 1 to
+1,000. A viewer's 101st open session closes their oldest.
+
+Each session keeps its own copy of its lists in memory, about 300 KB for 1,500 videos, so close it
+when it's done. When memory or the disk is full, a request that adds data gets `try_later`. As
+memory runs short, new lists and sessions are refused first, so that open sessions can go on.
+
+Requests run one at a time. The slowest that we found takes half a second: a page of 100, from
+16,000 videos that each break 8 optional rules.
+
+## What's proved
+
+These are proved of the code that pins lists, blends them and cuts pages, for calls that return.
+- No video appears twice in a feed, and a position keeps its video as the feed grows.
+- No window, wherever it falls, has more of a creator or topic than a required rule allows.
+- An episode comes after every earlier one of its series that the session pinned.
+- An optional rule is broken only if no video that could come next keeps every rule, and the item
+  names exactly the rules that it breaks.
+- The feed ends only if no video could come next. It's called `blocked` exactly when some video is
+  held back by required rules alone.
+- With the same creators hidden, blending gives the same sequence whatever sizes it's asked for.
+- A page never has a hidden creator's video.
+- Pinning leaves out the videos that it's told were seen, and no others. Finding those is only
+  tested.
+
+Two rules are checked on every change, and nothing is saved if one is broken: a served position
+stays as it is while its session lasts, and a commit is never forgotten.
+
+The rest is only tested. A slow model on generated sessions checks shares, ranks, which optional
+rule gives way, and that each session gets its own saved feed, hides and commits. Other tests cover
+the protocol, sign-in, expiry, clients that race, crashes, disk faults and the largest requests.
