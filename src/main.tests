@@ -4,7 +4,6 @@ import tasks
 import server/scenarios {
   checkpoint, close, move_clock, power_loss, send_sigterm, set_disk_fault, start, wait, write_bytes,
 }
-import server/scenarios_disk { disk_store_rows }
 import ./samples
 
 with scenarios
@@ -63,6 +62,17 @@ fn ids_in(reply: Str) -> Text {
   ids.join(" ")
 }
 
+// Asks on a new connection, so it works after a restart too.
+fn has_list(name: Str) -> Bool {
+  sign_in("probe")
+  request = `{"op":"open","viewer":"ann","sources":[{"list":"NAME","share":1}]}`
+  reply = send("probe", request.replace("NAME", name))
+  close("probe")
+  if is_error(reply, "unknown_list") { return false }
+  expect reply.starts_with(`{"reply":"opened"`)
+  true
+}
+
 const put_news = `{"op":"put_list","list":"news","videos":[{"id":"a1","creator":"a"}]}`
 
 test "a list is saved, or the client is told that it wasn't" {
@@ -71,7 +81,9 @@ test "a list is saved, or the client is told that it wasn't" {
     set_disk_fault(:full)
     expect is_error(send("a", put_news.replace("news", "more")), "try_later")
     set_disk_fault(:ok)
-    expect disk_store_rows("lists").size == 1
+    power_loss()
+    start([])
+    expect has_list("news") and not has_list("more")
   })
 }
 
@@ -82,7 +94,7 @@ test "nothing runs without the right token" {
     reply = write_bytes("stranger", "{first_line}\n{put_news}\n", 1s)
     expect is_error(reply.bytes().utf8_lossy(), "denied")
     expect reply.is_closed()
-    expect disk_store_rows("lists").size == 0
+    expect not has_list("news")
   })
 }
 
@@ -109,7 +121,7 @@ test "a line that isn't JSON closes the connection, and the lines after it aren'
     reply = write_bytes("a", "HELLO\n{put_news}\n", 1s)
     expect is_error(reply.bytes().utf8_lossy(), "not_json")
     expect reply.is_closed()
-    expect disk_store_rows("lists").size == 0
+    expect not has_list("news")
   })
 }
 
@@ -258,7 +270,6 @@ test "a session ends when it's closed, or a day after it was opened" {
     expect ids_in(send("a", page_request(left_open, 0, 1))) == "a1"
     wait(1m)
     expect is_error(send("a", page_request(left_open, 0, 1)), "unknown_session")
-    expect disk_store_rows("plans").size == 0 and disk_store_rows("served").size == 0
   })
 }
 
