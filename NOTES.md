@@ -26,6 +26,7 @@
   named first. A list that had to wait catches up, and one that runs out leaves its share to the rest.
 - A video in several lists counts toward the one that supplied it. If they describe it differently,
   the first description in the first source is used.
+- A list that's named twice counts as two sources, each with its own share. Rules may share a name.
 - The blend doesn't look ahead, so it may end as blocked where another order would have fitted more.
 - A topic rule doesn't count a video that has no topic, though that video takes up a position.
 - An episode doesn't wait for one that's missing from the session's lists, was committed before the

@@ -4,15 +4,17 @@ import sim
 import ./blend { Blocked, Ending }
 import ./pages { Item, Page }
 import ./plan { Source }
+import ./problem { Problem }
 import ./spacing { Facet, Rule }
 import ./state { State }
 import ./video { Episode, Name, Video }
 
 // ## The model
 
-data Listed { list: Name, share: Int, video: Video }
+data Listed { source: Int, list: Name, share: Int, video: Video }
 
 type Model {
+  viewer: Name,
   listed: List<Listed>,  // every list's videos, best first
   rules: List<Rule>,
   hidden: List<Name> = [],
@@ -40,20 +42,18 @@ fn breaks(rule: Rule, before: [Listed], video: Video) -> Bool {
   group != "" and (rule.only else group) == group and window.count(each => each == group) > rule.max
 }
 
-fn Model.required_rules_against(self, video: Video) -> List<Name> {
-  @rules.filter(rule => not rule.optional and breaks(rule, @feed, video)).map(rule => rule.name)
+fn Model.forbids(self, rule: Rule, video: Video) -> Bool {
+  not rule.optional and breaks(rule, @feed, video)
 }
 
 fn Model.place_one(edit self) -> Ending? {
   waiting = @listed.filter(entry => @is_waiting(entry.video))
   if waiting.is_empty() { return :exhausted }
 
-  var allowed = waiting.filter(entry => @required_rules_against(entry.video).is_empty())
+  var allowed = waiting.filter(entry => not @rules.any(rule => @forbids(rule, entry.video)))
   if allowed.is_empty() {
-    against = waiting.flat_map(entry => @required_rules_against(entry.video))
-    return :blocked(Blocked {
-      rules: @rules.map(rule => rule.name).filter(name => against.has(name)),
-    })
+    against = @rules.filter(rule => waiting.any(entry => @forbids(rule, entry.video)))
+    return :blocked(Blocked { rules: against.map(rule => rule.name) })
   }
 
   // Each optional rule in turn is kept if it can be.
@@ -62,9 +62,9 @@ fn Model.place_one(edit self) -> Ending? {
     if not keeping.is_empty() { allowed = keeping }
   }
 
-  // Every generated share divides 6.
+  // Division rounds equal fractions to the same float, so ties are exact.
   chosen = allowed.min_by(entry => {
-    (2 * @feed.count(placed => placed.list == entry.list) + 1) * 6 / entry.share
+    (F64(@feed.count(placed => placed.source == entry.source)) + 0.5) / F64(entry.share)
   })
 
   @feed.push(chosen else panic("something is allowed"))
@@ -92,80 +92,167 @@ fn Model.page(edit self, cursor: Size, size: Int) -> Page {
   Page { items, next: cursor + size, end: none }
 }
 
+type Service {
+  lists: Map<Name, List<Video>> = Map(),
+  sessions: List<Model> = [],        // by id
+  commits: List<(Name, Name)> = [],  // a viewer and a video
+}
+
+fn Service.open(edit self, viewer: Name, sources: [Source], rules: List<Rule>) {
+  var listed = List<Listed>()
+  for source, wanted in sources {
+    for each in @lists.get(wanted.list) else panic("every list has been put") {
+      if @commits.has((viewer, each.id)) { continue }
+      video = listed.first_where(entry => entry.video.id == each.id)?.video else each
+      listed.push(Listed { source, list: wanted.list, share: wanted.share, video })
+    }
+  }
+
+  @sessions.push(Model { viewer, listed, rules })
+}
+
+// Returns false if the commit is refused.
+fn Service.commit(edit self, session: Size, ids: [Name]) -> Bool {
+  Model { viewer, feed, .. } = @sessions[session]
+  if not ids.all(id => feed.any(entry => entry.video.id == id)) { return false }
+  for id in ids { @commits.push((viewer, id)) }
+
+  true
+}
+
 // ## Generated sessions
 
+// The most that's drawn of each.
+data Scale { videos: Int, groups: Int, sources: Int, share: Int, max: Int, window: Int, page: Int }
+
 // With so few creators, topics and series, they often clash.
-fn random_catalog() -> List<Video> {
-  List.filled_by(8 + Sim.below(24), n => Video {
-    id: "v{n}",
-    creator: random_group(),
-    topic: if Sim.below(4) > 0 { random_group() } else { none },
+const small = Scale { videos: 32, groups: 4, sources: 3, share: 3, max: 2, window: 5, page: 4 }
+
+const large = Scale {
+  videos: 120,
+  groups: 12,
+  sources: 8,
+  share: 1_000,
+  max: 6,
+  window: 40,
+  page: 15,
+}
+
+// One name begins with another, since a lookup by prefix could confuse them.
+const viewers: List<Name> = ["ann", "anna"]
+
+const list_names: List<Name> = ["list", "list2", "top", "new"]
+
+fn up_to(most: Int) -> Int { 1 + Sim.below(most) }
+
+fn Scale.random_group(self) -> Name { "g{Sim.below(@groups)}" }
+
+fn Scale.random_video(self, id: Name) -> Video {
+  Video {
+    id,
+    creator: @random_group(),
+    topic: if Sim.below(4) > 0 { @random_group() } else { none },
     episode: if Sim.below(3) == 0 {
       Episode { series: "s{Sim.below(2)}", number: Sim.below(4) }
     } else {
       none
     },
+  }
+}
+
+// It may repeat a video, and may disagree with the catalog about one.
+fn Scale.random_list(self, catalog: [Video]) -> List<Video> {
+  List.filled_by(Sim.below(@videos / 2), _ => {
+    video = catalog[Sim.below(catalog.size)]
+    if Sim.below(5) == 0 { @random_video(video.id) } else { video }
   })
 }
 
-fn random_group() -> Name { "g{Sim.below(4)}" }
+// They may name a list twice. Round shares often tie.
+fn Scale.random_sources(self) -> List<Source> {
+  List.filled_by(up_to(@sources), _ => Source {
+    list: sim.one_of(list_names),
+    share: if Sim.below(2) == 0 { up_to(@share) } else { @share / up_to(3) },
+  })
+}
 
-fn random_rules() -> List<Rule> {
-  List.filled_by(Sim.below(6), n => Rule {
-    name: "rule{n}",
+// Two may have the same name.
+fn Scale.random_rules(self) -> List<Rule> {
+  List.filled_by(Sim.below(9), _ => Rule {
+    name: "rule{Sim.below(20)}",
     per: Facet.all[Sim.below(2)],
-    only: if Sim.below(4) == 0 { random_group() } else { none },
-    max: 1 + Sim.below(2),
-    window: 1 + Sim.below(5),
+    only: if Sim.below(4) == 0 { @random_group() } else { none },
+    max: up_to(@max),
+    window: if Sim.below(12) == 0 { 1_000 } else { up_to(@window) },
     optional: Sim.below(4) > 0,
   })
 }
 
-// Publishes new lists, and opens a session on them in both.
-fn open_both(edit state: State, id: Str, catalog: [Video], seen: [Name]) -> Model {
-  var sources = List<Source>(), model = Model { listed: [], rules: random_rules() }
-  for n in 0..1 + Sim.below(3) {
-    source = Source { list: "list{n}", share: 1 + Sim.below(3) }
-    videos = List.filled_by(Sim.below(16), _ => catalog[Sim.below(catalog.size)])
-    for video in videos.filter(each => not seen.has(each.id)) {
-      model.listed.push(Listed { list: source.list, share: source.share, video })
-    }
+test "short sessions agree with the model" (_run: u64) {
+  for _ in 0..5 { compare(small, steps: 60) }
+}
 
-    state.put_list(source.list, videos)
-    sources.push(source)
+test "long sessions, with many sources and wide windows, agree with the model" (_run: u64) {
+  set_time_limit(120s)
+  compare(large, steps: 30)
+}
+
+// Takes each step in both. Several sessions of several viewers are open at once.
+fn compare(scale: Scale, steps: Int) {
+  catalog = List.filled_by(
+    scale.videos / 4 + Sim.below(scale.videos * 3 / 4),
+    n => scale.random_video("v{n}"),
+  )
+  var state = State.new(), service = Service {}
+  for name in list_names {
+    put_list(edit state, edit service, name, scale.random_list(catalog))
   }
 
-  state.open(id, "ann", sources, model.rules, Moment.epoch())
-  model
+  for _ in 0..steps {
+    if Sim.below(8) == 0 {
+      put_list(edit state, edit service, sim.one_of(list_names), scale.random_list(catalog))
+    }
+
+    if service.sessions.is_empty() or Sim.below(10) == 0 {
+      (viewer, sources, rules) = (sim.one_of(viewers), scale.random_sources(), scale.random_rules())
+      state.open("{service.sessions.size}", viewer, sources, rules, Moment.epoch())
+      service.open(viewer, sources, rules)
+    }
+
+    newest = service.sessions.size - 1
+    session = if Sim.below(4) == 0 { Sim.below(newest + 1) } else { newest }
+    use_session(edit state, edit service, session, scale)
+  }
 }
 
-test "pages, rewinds, hides and commits all agree with the model" (_run: u64) {
-  for _ in 0..5 { compare_one_viewer() }
+fn put_list(edit state: State, edit service: Service, name: Name, videos: List<Video>) {
+  state.put_list(name, videos)
+  service.lists[name] = videos
 }
 
-fn compare_one_viewer() {
-  catalog = random_catalog()
-  var state = State.new(), seen = List<Name>()
-  for id in ["first", "second", "third"] {
-    var model = open_both(edit state, id, catalog, seen)
-    for _ in 0..12 {
-      match Sim.below(10) {
-        0 => {
-          creator = random_group()
-          state.hide(id, creator)
-          model.hidden.push(creator)
-        }
-        1 => {
-          shown = model.feed.map(entry => entry.video.id).filter(_ => Sim.below(3) == 0)
-          state.commit(id, shown)
-          seen.extend(shown)
-        }
-        else => {
-          cursor = if Sim.below(3) == 0 { Sim.below(model.feed.size + 1) } else { model.feed.size }
-          size = 1 + Sim.below(4)
-          expect state.page(id, cursor, size) == model.page(cursor, size)
-        }
+fn use_session(edit state: State, edit service: Service, session: Size, scale: Scale) {
+  id = "{session}"
+  served = service.sessions[session].feed.map(entry => entry.video.id)
+  match Sim.below(10) {
+    0 => {
+      creator = scale.random_group()
+      state.hide(id, creator)
+      service.sessions[session].hidden.push(creator)
+    }
+    1 | 2 => {
+      var shown = served.filter(_ => Sim.below(3) == 0)
+      if Sim.below(4) == 0 { shown.push("v{Sim.below(scale.videos)}") }
+      if service.commit(session, shown) {
+        state.commit(id, shown)
+      } else {
+        expect state.commit(id, shown) fails Problem { code: :not_served, .. }
       }
+    }
+    else => {
+      expect state.page(id, served.size + 1, 1) fails Problem { code: :bad_cursor, .. }
+      cursor = if Sim.below(3) == 0 { Sim.below(served.size + 1) } else { served.size }
+      size = up_to(scale.page)
+      expect state.page(id, cursor, size) == service.sessions[session].page(cursor, size)
     }
   }
 }
