@@ -31,6 +31,11 @@ test "a video that's listed several times comes once, and its other list keeps i
   expect play(plan_of([(1, "a1 a1 a2"), (1, "a1 b1")])) == ("a1 b1 a2", :exhausted)
 }
 
+test "a list that's named twice gets both shares" {
+  twice = "a1 a2 a3 a4"
+  expect play(plan_of([(1, twice), (1, "b1 b2"), (1, twice)])) == ("a1 b1 a2 a3 b2 a4", :exhausted)
+}
+
 test "a video's first description is the one that counts" {
   sources = [Source { list: "x", share: 1 }, Source { list: "y", share: 9 }]
   var other = samples.ranking("a1")

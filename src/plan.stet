@@ -25,21 +25,53 @@ spec fn has_video(candidates: [Candidate], id: Str) -> Bool {
   any candidate in candidates { candidate.video.id == id }
 }
 
+// Every source's videos in turn, best first, as its own list describes them.
+pub spec fn listed(rankings: [Ranking]) -> List<Candidate> {
+  require rankings.size <= max_sources
+
+  last = rankings.last() else return []
+  source = rankings.size - 1
+  listed(rankings[..source]) + last.map(video => Candidate { source, video })
+}
+
+spec fn unseen(entries: [Candidate], seen: Set<Name>) -> List<Candidate> {
+  entries.filter(entry => not seen.has(entry.video.id))
+}
+
+// Whether the candidates are these entries in this order, each with its id's first description.
+pub spec fn is_copy_of(candidates: [Candidate], entries: [Candidate]) -> Bool {
+  candidates.size == entries.size and every at, entry in entries {
+    candidates[at].source == entry.source
+      and entries.first_where(each => each.video.id == entry.video.id)?.video
+        == candidates[at].video
+  }
+}
+
 // `rankings` has the videos of each source. A video in several lists is a candidate in each, unless
 // its id is in `seen`.
 pub fn pin(sources: Sources, rankings: [Ranking], rules: Rules, seen: Set<Name>) -> Plan {
   require rankings.size == sources.size
   claim result.sources == sources and result.rules == rules
+  claim is_copy_of(result.candidates, unseen(listed(rankings), seen))
+  claim every candidate in result.candidates { candidate.source < sources.size }
   claim every candidate in result.candidates { not seen.has(candidate.video.id) }
   claim every ranking in rankings {
     every video in ranking { seen.has(video.id) or has_video(result.candidates, video.id) }
   }
 
+  claim every a in result.candidates {
+    every b in result.candidates {
+      if a.video.id == b.video.id { a.video == b.video }
+    }
+  }
+
   // Lists may disagree about a video. Its first description is used for all of them, so that it
   // can't get around a rule by coming from another list.
   var described = Map<Name, Video>(), candidates = List<Candidate>()
+  spec var entries = List<Candidate>()
   for source, ranking in rankings {
     invariant every id, video in described { video.id == id }
+    invariant entries == unseen(listed(rankings[..source]), seen)
 
     for rank, video in ranking {
       invariant every candidate in candidates { not seen.has(candidate.video.id) }
@@ -51,8 +83,22 @@ pub fn pin(sources: Sources, rankings: [Ranking], rules: Rules, seen: Set<Name>)
         seen.has(each.id) or has_video(candidates, each.id)
       }
 
+      invariant entries == unseen(
+        listed(rankings[..source]) + ranking[..rank].map(each => Candidate { source, video: each }),
+        seen,
+      )
+      invariant is_copy_of(candidates, entries)
+      invariant every id: Name {
+        described.get(id) == entries.first_where(each => each.video.id == id)?.video
+      }
+
+      invariant every candidate in candidates {
+        described.get(candidate.video.id) == candidate.video
+      }
+
       if seen.has(video.id) { continue }
       candidates.push(Candidate { source, video: described.get_or_insert(video.id, video) })
+      spec entries = entries + [Candidate { source, video }]
     }
   }
 
