@@ -4,7 +4,7 @@ import json { Json }
 import ./plan { Candidate, Plan }
 import ./pool { Pool }
 import ./soundness { is_sound }
-import ./spacing { Tally }
+import ./spacing { Rule, Tally }
 import ./video { Name, Video }
 
 pub type Ending =
@@ -42,7 +42,16 @@ pub spec fn is_fair_choice(
     }
 }
 
-// The feed ends only if no candidate is allowed, and is called blocked exactly if one is ready.
+// Whether the rule is required, and holds back a video that's ready.
+spec fn is_in_the_way(plan: Plan, hidden: Set<Name>, feed: [Candidate], rule: Rule) -> Bool {
+  not rule.optional and any other in plan.candidates {
+    pool.is_ready(plan.candidates, hidden, feed, other.video)
+      and rule.is_broken_by(feed, other.video)
+  }
+}
+
+// The feed ends only if no candidate is allowed. It's called blocked exactly if one is ready, and
+// then names just the rules in the way, of which there's at least one.
 pub spec fn is_fair_ending(
   plan: Plan,
   hidden: Set<Name>,
@@ -50,8 +59,15 @@ pub spec fn is_fair_ending(
   reason: Ending,
 ) -> Bool {
   (every other in plan.candidates { not is_allowed(plan, hidden, feed, other.video) })
-    and (reason is :blocked(_))
-      == any other in plan.candidates { pool.is_ready(plan.candidates, hidden, feed, other.video) }
+    and (reason is :blocked(_)) == (any other in plan.candidates {
+      pool.is_ready(plan.candidates, hidden, feed, other.video)
+    })
+    and if reason is :blocked(blocked) {
+      not blocked.rules.is_empty()
+        and blocked.rules == plan.rules
+          .filter(rule => is_in_the_way(plan, hidden, feed, rule))
+          .map(rule => rule.name)
+    }
 }
 
 // Adds to the feed until it has `size` videos. If it ends before that, this returns why.
@@ -150,11 +166,53 @@ fn next(plan: Plan, hidden: Set<Name>, feed: [Candidate]) -> Step {
   }
 
   if best is some(winner) { return :place(plan.candidates[winner.index]) }
-  :end(ending(plan.candidates.filter(candidate => available.offers(candidate.video)), tallies))
+
+  waiting = plan.candidates.filter(candidate => available.offers(candidate.video))
+  prove every i, rule in plan.rules {
+    tallies[i].rule == rule
+      and is_against(tallies[i], waiting) == is_in_the_way(plan, hidden, feed, rule)
+  }
+
+  prove if not waiting.is_empty() {
+    any rule in plan.rules { is_in_the_way(plan, hidden, feed, rule) }
+  } by {
+    prove not is_allowed(plan, hidden, feed, waiting[0].video)
+  }
+
+  proof same_names(
+    tallies,
+    plan.rules,
+    tally => is_against(tally, waiting),
+    rule => is_in_the_way(plan, hidden, feed, rule),
+  )
+  :end(ending(waiting, tallies))
+}
+
+spec fn is_against(tally: Tally, waiting: [Candidate]) -> Bool {
+  not tally.rule.optional and any candidate in waiting { tally.objects_to(candidate.video) }
+}
+
+proof fn same_names(tallies: [Tally], rules: [Rule], f: fn(Tally) -> Bool, g: fn(Rule) -> Bool) {
+  require tallies.size == rules.size
+  require every i, rule in rules {
+    tallies[i].rule.name == rule.name and f(tallies[i]) == g(rule)
+  }
+
+  claim tallies.filter(f).map(tally => tally.rule.name) == rules.filter(g).map(rule => rule.name)
+
+  if rules.size > 0 {
+    same_names(tallies[..rules.size - 1], rules[..rules.size - 1], f, g)
+  }
 }
 
 // Says why none of the waiting candidates could be placed.
 fn ending(waiting: [Candidate], tallies: [Tally]) -> Ending {
+  claim (result is :exhausted) == waiting.is_empty()
+  claim if result is :blocked(blocked) {
+    blocked.rules
+      == tallies.filter(tally => is_against(tally, waiting)).map(tally => tally.rule.name)
+  }
+
   if waiting.is_empty() { return :exhausted }
 
   var rules = List<Name>()

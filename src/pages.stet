@@ -29,14 +29,17 @@ pub data Page {
 
 // Whether the item is a true account of that position, and keeps a hidden creator's video back.
 spec fn shows(item: Item, plan: Plan, hidden: Set<Name>, feed: [Candidate], position: Int) -> Bool {
-  video = feed[position].video
+  Candidate { source, video } = feed[position]
   broken = plan.rules.filter(rule => rule.is_broken_by(feed[..position], video))
   item.position == position
     and item.hidden == hidden.has(video.creator)
     and if item.hidden {
-      item.video is none
+      item.video is none and item.list is none and item.relaxed.is_empty()
     } else {
-      item.video == video and item.relaxed == broken.map(rule => rule.name)
+      item.video == video
+        and source < plan.sources.size
+        and item.list == plan.sources[source].list
+        and item.relaxed == broken.map(rule => rule.name)
     }
 }
 
