@@ -3,6 +3,7 @@
 import json { Json }
 import ./plan { Candidate, Plan }
 import ./pool { Pool }
+import ./shares
 import ./soundness { is_sound }
 import ./spacing { Rule, Tally }
 import ./video { Name, Video }
@@ -40,6 +41,38 @@ pub spec fn is_fair_choice(
     and every other in plan.candidates {
       if fits(plan, hidden, feed, other.video) { fits(plan, hidden, feed, chosen.video) }
     }
+}
+
+// Whether `a` deserves the next position more than `b` does: it relaxes less, or else as much and
+// its source is due sooner.
+pub spec fn is_preferred(plan: Plan, feed: [Candidate], a: Candidate, b: Candidate) -> Bool {
+  spacing.relaxes_less(plan.rules, feed, a.video, b.video)
+    or (not spacing.relaxes_less(plan.rules, feed, b.video, a.video)
+      and shares.is_due_before(plan.sources, feed, a.source, b.source))
+}
+
+// No allowed candidate is preferred to this one. A tie goes to the first, so to the source that's
+// named first, and then to the best rank.
+pub spec fn is_winner(plan: Plan, hidden: Set<Name>, feed: [Candidate], index: Int) -> Bool {
+  plan.candidates.get(index) is some(chosen)
+    and is_allowed(plan, hidden, feed, chosen.video)
+    and every at, other in plan.candidates {
+      if is_allowed(plan, hidden, feed, other.video) {
+        not is_preferred(plan, feed, other, chosen)
+          and (at >= index or is_preferred(plan, feed, chosen, other))
+      }
+    }
+}
+
+pub spec fn is_best_choice(
+  plan: Plan,
+  hidden: Set<Name>,
+  feed: [Candidate],
+  chosen: Candidate,
+) -> Bool {
+  any index, candidate in plan.candidates {
+    candidate == chosen and is_winner(plan, hidden, feed, index)
+  }
 }
 
 // Whether the rule is required, and holds back a video that's ready.
@@ -127,6 +160,11 @@ pub proof fn page_sizes_dont_matter(
 
 data Choice { index: Size, penalty: Int, turn: Int }
 
+spec fn Choice.leads(self, index: Int, penalty: Int, turn: Int) -> Bool {
+  @penalty < penalty
+    or (@penalty == penalty and (@turn < turn or (@turn == turn and @index <= index)))
+}
+
 // Takes the candidate with the least penalty, then the soonest turn, and then the best rank. One
 // that's passed over keeps its rank, and is tried again at the next position.
 fn next(plan: Plan, hidden: Set<Name>, feed: [Candidate]) -> Step {
@@ -135,9 +173,11 @@ fn next(plan: Plan, hidden: Set<Name>, feed: [Candidate]) -> Step {
     :end(reason) => is_fair_ending(plan, hidden, feed, reason)
   }
 
+  claim if result is :place(chosen) { is_best_choice(plan, hidden, feed, chosen) }
+
   available = Pool(plan.candidates, hidden, feed)
   tallies = plan.rules.map(rule => Tally(rule, feed))
-  turns = turns_after(plan, feed)
+  turns = shares.turns_after(plan.sources, feed)
 
   var best: Choice? = none
   for index, candidate in plan.candidates {
@@ -155,6 +195,18 @@ fn next(plan: Plan, hidden: Set<Name>, feed: [Candidate]) -> Step {
         }
     }
 
+    invariant every other in plan.candidates[..index] { other.source < turns.size }
+    invariant if best is some(leader) {
+      leader.index < index
+        and leader.penalty == spacing.bits(tallies, plan.candidates[leader.index].video)
+        and leader.turn == turns[plan.candidates[leader.index].source]
+        and every at, other in plan.candidates[..index] {
+          if is_allowed(plan, hidden, feed, other.video) {
+            leader.leads(at, spacing.bits(tallies, other.video), turns[other.source])
+          }
+        }
+    }
+
     turn = turns[candidate.source]
 
     // Most candidates can't beat one that fits, so they aren't looked up.
@@ -165,7 +217,21 @@ fn next(plan: Plan, hidden: Set<Name>, feed: [Candidate]) -> Step {
     best = Choice { index, penalty, turn }
   }
 
-  if best is some(winner) { return :place(plan.candidates[winner.index]) }
+  if best is some(winner) {
+    spec chosen = plan.candidates[winner.index]
+    prove every at, other in plan.candidates {
+      if is_allowed(plan, hidden, feed, other.video) {
+        not is_preferred(plan, feed, other, chosen)
+          and (at >= winner.index or is_preferred(plan, feed, chosen, other))
+      }
+    } by {
+      spacing.penalties_give_order(tallies, plan.rules, feed, chosen.video, other.video)
+      spacing.penalties_give_order(tallies, plan.rules, feed, other.video, chosen.video)
+    }
+
+    prove is_winner(plan, hidden, feed, winner.index)
+    return :place(plan.candidates[winner.index])
+  }
 
   waiting = plan.candidates.filter(candidate => available.offers(candidate.video))
   prove every i, rule in plan.rules {
@@ -222,21 +288,4 @@ fn ending(waiting: [Candidate], tallies: [Tally]) -> Ending {
   }
 
   :blocked(Blocked { rules })
-}
-
-// Returns, for each source, how many others are ahead of it. A list's next video is due at
-// (taken + 1/2) / share, as in Webster's method, which spreads its videos evenly and lets it catch
-// up after it has had to wait.
-fn turns_after(plan: Plan, feed: [Candidate]) -> List<Int> {
-  var halves = List.filled(plan.sources.size, 1)
-  for entry in feed { halves[entry.source] += 2 }
-
-  var turns = List.filled(plan.sources.size, 0)
-  for mine, source in plan.sources {
-    for theirs, other in plan.sources {
-      if halves[theirs] * source.share < halves[mine] * other.share { turns[mine] += 1 }
-    }
-  }
-
-  turns
 }

@@ -49,6 +49,15 @@ pub spec fn keeps_all(rules: [Rule], feed: [Candidate], video: Video) -> Bool {
   every rule in rules { not rule.is_broken_by(feed, video) }
 }
 
+// Whether the first rule that just one of the two videos would break is one that `a` keeps.
+pub spec fn relaxes_less(rules: [Rule], feed: [Candidate], a: Video, b: Video) -> Bool {
+  any at, rule in rules {
+    rule.is_broken_by(feed, b) and not rule.is_broken_by(feed, a) and every earlier in rules[..at] {
+      earlier.is_broken_by(feed, a) == earlier.is_broken_by(feed, b)
+    }
+  }
+}
+
 // Returns the creator or topic that the video counts toward, or none if the rule ignores it.
 fn Rule.group_of(self, video: Video) -> Str? {
   group: Str = match @per {
@@ -95,8 +104,12 @@ pub fn penalty(tallies: [Tally], video: Video) -> Int? {
     cost >= 0 and (cost > 0) == tallies.any(tally => tally.objects_to(video))
   }
 
+  claim if result is some(cost) { cost == bits(tallies, video) }
+
   var cost = 0
-  for tally in tallies {
+  for done, tally in tallies {
+    invariant cost == bits(tallies[..done], video)
+
     cost *= 2
     if tally.objects_to(video) {
       if not tally.rule.optional { return none }
@@ -105,6 +118,36 @@ pub fn penalty(tallies: [Tally], video: Video) -> Int? {
   }
 
   cost
+}
+
+pub spec fn bits(tallies: [Tally], video: Video) -> Int {
+  claim result >= 0
+
+  last = tallies.last() else return 0
+  2 * bits(tallies[..tallies.size - 1], video) + Int(last.objects_to(video))
+}
+
+// Comparing penalties is the same as comparing the videos rule by rule.
+pub proof fn penalties_give_order(
+  tallies: [Tally],
+  rules: [Rule],
+  feed: [Candidate],
+  a: Video,
+  b: Video,
+) {
+  require tallies.size == rules.size
+  require every i, rule in rules {
+    tallies[i].objects_to(a) == rule.is_broken_by(feed, a)
+      and tallies[i].objects_to(b) == rule.is_broken_by(feed, b)
+  }
+
+  claim (bits(tallies, a) < bits(tallies, b)) == relaxes_less(rules, feed, a, b)
+  claim (bits(tallies, a) == bits(tallies, b))
+    == every rule in rules { rule.is_broken_by(feed, a) == rule.is_broken_by(feed, b) }
+
+  if rules.size > 0 {
+    penalties_give_order(tallies[..rules.size - 1], rules[..rules.size - 1], feed, a, b)
+  }
 }
 
 // Returns the names of the rules that the video breaks by coming after `feed`.
