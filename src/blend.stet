@@ -1,107 +1,17 @@
 // Chooses the video for each position. A choice depends only on the plan, the hidden creators and
 // the feed so far, so it can't matter where one page ends and the next begins.
-import json { Json }
+import ./fairness {
+  Blocked, Ending, fits, is_allowed, is_best_choice, is_fair_choice, is_fair_ending, is_in_the_way,
+  is_preferred, is_winner,
+}
 import ./plan { Candidate, Plan }
 import ./pool { Pool }
 import ./shares
 import ./soundness { is_sound }
 import ./spacing { Rule, Tally }
-import ./video { Name, Video }
-
-pub type Ending =
-  | exhausted         // No video is left, apart from those that a hide rules out.
-  | blocked(Blocked)  // Videos are left, but each would break a required rule.
-
-pub Ending is Json { tag = :member("reason") }
-
-pub data Blocked { rules: List<Name> }
+import ./video { Name }
 
 pub type Step = place(Candidate) | end(Ending)
-
-// Whether the video could come next, if optional rules were relaxed for it.
-pub spec fn is_allowed(plan: Plan, hidden: Set<Name>, feed: [Candidate], video: Video) -> Bool {
-  pool.is_ready(plan.candidates, hidden, feed, video)
-    and spacing.keeps_required(plan.rules, feed, video)
-}
-
-// Whether it could come next with no rule relaxed.
-pub spec fn fits(plan: Plan, hidden: Set<Name>, feed: [Candidate], video: Video) -> Bool {
-  pool.is_ready(plan.candidates, hidden, feed, video) and spacing.keeps_all(plan.rules, feed, video)
-}
-
-// A rule is relaxed only if it's optional, and only if no candidate fits.
-pub spec fn is_fair_choice(
-  plan: Plan,
-  hidden: Set<Name>,
-  feed: [Candidate],
-  chosen: Candidate,
-) -> Bool {
-  plan.candidates.has(chosen)
-    and is_allowed(plan, hidden, feed, chosen.video)
-    and every other in plan.candidates {
-      if fits(plan, hidden, feed, other.video) { fits(plan, hidden, feed, chosen.video) }
-    }
-}
-
-// Whether `a` deserves the next position more than `b` does: it relaxes less, or else as much and
-// its source is due sooner.
-pub spec fn is_preferred(plan: Plan, feed: [Candidate], a: Candidate, b: Candidate) -> Bool {
-  spacing.relaxes_less(plan.rules, feed, a.video, b.video)
-    or (not spacing.relaxes_less(plan.rules, feed, b.video, a.video)
-      and shares.is_due_before(plan.sources, feed, a.source, b.source))
-}
-
-// No allowed candidate is preferred to this one. A tie goes to the first, so to the source that's
-// named first, and then to the best rank.
-pub spec fn is_winner(plan: Plan, hidden: Set<Name>, feed: [Candidate], index: Int) -> Bool {
-  plan.candidates.get(index) is some(chosen)
-    and is_allowed(plan, hidden, feed, chosen.video)
-    and every at, other in plan.candidates {
-      if is_allowed(plan, hidden, feed, other.video) {
-        not is_preferred(plan, feed, other, chosen)
-          and (at >= index or is_preferred(plan, feed, chosen, other))
-      }
-    }
-}
-
-pub spec fn is_best_choice(
-  plan: Plan,
-  hidden: Set<Name>,
-  feed: [Candidate],
-  chosen: Candidate,
-) -> Bool {
-  any index, candidate in plan.candidates {
-    candidate == chosen and is_winner(plan, hidden, feed, index)
-  }
-}
-
-// Whether the rule is required, and holds back a video that's ready.
-spec fn is_in_the_way(plan: Plan, hidden: Set<Name>, feed: [Candidate], rule: Rule) -> Bool {
-  not rule.optional and any other in plan.candidates {
-    pool.is_ready(plan.candidates, hidden, feed, other.video)
-      and rule.is_broken_by(feed, other.video)
-  }
-}
-
-// The feed ends only if no candidate is allowed. It's called blocked exactly if one is ready, and
-// then names just the rules in the way, of which there's at least one.
-pub spec fn is_fair_ending(
-  plan: Plan,
-  hidden: Set<Name>,
-  feed: [Candidate],
-  reason: Ending,
-) -> Bool {
-  (every other in plan.candidates { not is_allowed(plan, hidden, feed, other.video) })
-    and (reason is :blocked(_)) == (any other in plan.candidates {
-      pool.is_ready(plan.candidates, hidden, feed, other.video)
-    })
-    and if reason is :blocked(blocked) {
-      not blocked.rules.is_empty()
-        and blocked.rules == plan.rules
-          .filter(rule => is_in_the_way(plan, hidden, feed, rule))
-          .map(rule => rule.name)
-    }
-}
 
 // Adds to the feed until it has `size` videos. If it ends before that, this returns why.
 pub fn extend(plan: Plan, hidden: Set<Name>, edit feed: List<Candidate>, size: Int) -> Ending? {

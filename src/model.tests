@@ -1,7 +1,7 @@
 // Compares the server's state with a slow model of the feed, on generated sessions. The model
 // shares only types with the real code.
 import sim
-import ./blend { Blocked, Ending }
+import ./fairness { Blocked, Ending }
 import ./pages { Item, Page }
 import ./plan { Source }
 import ./problem { Problem }

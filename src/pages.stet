@@ -1,6 +1,7 @@
 // Cuts a feed into the pages that a client sees.
 import json { Json }
-import ./blend { Ending }
+import ./blend
+import ./fairness { Ending, is_fair_ending }
 import ./plan { Candidate, Plan }
 import ./soundness { is_sound }
 import ./spacing
@@ -58,7 +59,7 @@ pub fn serve(
   claim every i, item in result.items { shows(item, plan, hidden, feed, cursor + i) }
   claim match result.end {
     none => result.items.size == size
-    some(reason) => result.next == feed.size and blend.is_fair_ending(plan, hidden, feed, reason)
+    some(reason) => result.next == feed.size and is_fair_ending(plan, hidden, feed, reason)
   }
 
   end = blend.extend(plan, hidden, edit feed, cursor + size)
