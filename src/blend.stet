@@ -1,8 +1,8 @@
 // Chooses the video for each position. A choice depends only on the plan, the hidden creators and
 // the feed so far, so it can't matter where one page ends and the next begins.
 import ./fairness {
-  Blocked, Ending, fits, is_allowed, is_best_choice, is_fair_choice, is_fair_ending, is_in_the_way,
-  is_preferred, is_winner,
+  Blocked, Ending, fits, is_allowed, is_best_choice, is_blended, is_fair_choice, is_fair_ending,
+  is_in_the_way, is_preferred, is_winner,
 }
 import ./plan { Candidate, Plan }
 import ./pool { Pool }
@@ -17,24 +17,14 @@ pub type Step = place(Candidate) | end(Ending)
 pub fn extend(plan: Plan, hidden: Set<Name>, edit feed: List<Candidate>, size: Int) -> Ending? {
   claim feed.size >= (old feed).size and feed[..(old feed).size] == old feed
   claim if is_sound(plan, old feed) { is_sound(plan, feed) }
-  claim every at in (old feed).size..feed.size {
-    is_fair_choice(plan, hidden, feed[..at], feed[at])
-  }
-
-  claim every at in (old feed).size..feed.size {
-    next(plan, hidden, feed[..at]) == :place(feed[at])
-  }
-
-  claim if result is some(reason) { next(plan, hidden, feed) == :end(reason) }
+  claim is_blended(plan, hidden, feed, (old feed).size)
   claim match result {
     none => feed.size == max(size, (old feed).size)
     some(reason) => feed.size < size and is_fair_ending(plan, hidden, feed, reason)
   }
 
   while feed.size < size {
-    invariant every at in (old feed).size..feed.size {
-      next(plan, hidden, feed[..at]) == :place(feed[at])
-    }
+    invariant is_blended(plan, hidden, feed, (old feed).size)
 
     match next(plan, hidden, feed) {
       :place(candidate) => {
@@ -49,23 +39,6 @@ pub fn extend(plan: Plan, hidden: Set<Name>, edit feed: List<Candidate>, size: I
   }
 
   none
-}
-
-// Two clients start from the same feed, and extend it by pages of any sizes. By `extend`'s claims,
-// each new position holds what `next` chose. So they agree for as far as both have read.
-pub proof fn page_sizes_dont_matter(
-  plan: Plan,
-  hidden: Set<Name>,
-  start: Size,
-  short: [Candidate],
-  long: [Candidate],
-) {
-  require start <= short.size <= long.size, short[..start] == long[..start]
-  require every at in start..short.size { next(plan, hidden, short[..at]) == :place(short[at]) }
-  require every at in start..long.size { next(plan, hidden, long[..at]) == :place(long[at]) }
-  claim short == long[..short.size]
-
-  prove every at in start..=short.size { short[..at] == long[..at] }
 }
 
 data Choice { index: Size, penalty: Int, turn: Int }

@@ -71,6 +71,14 @@ pub spec fn is_best_choice(
   }
 }
 
+// Whether each position from `start` on was chosen by those rules, with these creators hidden.
+pub spec fn is_blended(plan: Plan, hidden: Set<Name>, feed: [Candidate], start: Int) -> Bool {
+  every at in max(start, 0)..feed.size {
+    is_fair_choice(plan, hidden, feed[..at], feed[at])
+      and is_best_choice(plan, hidden, feed[..at], feed[at])
+  }
+}
+
 // Whether the rule is required, and holds back a video that's ready.
 pub spec fn is_in_the_way(plan: Plan, hidden: Set<Name>, feed: [Candidate], rule: Rule) -> Bool {
   not rule.optional and any other in plan.candidates {
@@ -97,4 +105,40 @@ pub spec fn is_fair_ending(
           .filter(rule => is_in_the_way(plan, hidden, feed, rule))
           .map(rule => rule.name)
     }
+}
+
+// The rules leave no choice open, so two feeds that follow them agree for as far as both go.
+pub proof fn blends_agree(
+  plan: Plan,
+  hidden: Set<Name>,
+  start: Size,
+  short: [Candidate],
+  long: [Candidate],
+) {
+  require start <= short.size <= long.size, short[..start] == long[..start]
+  require is_blended(plan, hidden, short, start), is_blended(plan, hidden, long, start)
+  claim short == long[..short.size]
+  claim every reason: Ending {
+    if is_fair_ending(plan, hidden, short, reason) { long == short }
+  }
+
+  if short.size > start {
+    last = short.size - 1
+    blends_agree(plan, hidden, start, short[..last], long)
+    has_one_best_choice(plan, hidden, short[..last], short[last], long[last])
+  }
+
+  prove short == long[..short.size]
+  prove if long.size > short.size { is_fair_choice(plan, hidden, short, long[short.size]) }
+}
+
+proof fn has_one_best_choice(
+  plan: Plan,
+  hidden: Set<Name>,
+  feed: [Candidate],
+  a: Candidate,
+  b: Candidate,
+) {
+  require is_best_choice(plan, hidden, feed, a), is_best_choice(plan, hidden, feed, b)
+  claim a == b
 }

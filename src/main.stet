@@ -9,6 +9,7 @@ import server/config
 import server/listener
 import server/saved_state
 import server/saved_state_disk
+import ./stability  // so that its claims are proved
 import ./state { close_expired_sessions, database }
 import ./talk
 

@@ -1,7 +1,7 @@
 // Cuts a feed into the pages that a client sees.
 import json { Json }
 import ./blend
-import ./fairness { Ending, is_fair_ending }
+import ./fairness { Ending, is_blended, is_fair_ending }
 import ./plan { Candidate, Plan }
 import ./soundness { is_sound }
 import ./spacing
@@ -31,7 +31,6 @@ pub data Page {
 // Whether the item is a true account of that position, and keeps a hidden creator's video back.
 spec fn shows(item: Item, plan: Plan, hidden: Set<Name>, feed: [Candidate], position: Int) -> Bool {
   Candidate { source, video } = feed[position]
-  broken = plan.rules.filter(rule => rule.is_broken_by(feed[..position], video))
   item.position == position
     and item.hidden == hidden.has(video.creator)
     and if item.hidden {
@@ -40,7 +39,27 @@ spec fn shows(item: Item, plan: Plan, hidden: Set<Name>, feed: [Candidate], posi
       item.video == video
         and source < plan.sources.size
         and item.list == plan.sources[source].list
-        and item.relaxed == broken.map(rule => rule.name)
+        and item.relaxed == spacing.names_broken(plan.rules, feed[..position], video)
+    }
+}
+
+// Whether the page shows the feed from `cursor` on, and is full unless the feed has ended.
+pub spec fn Page.is_cut_from(
+  self,
+  plan: Plan,
+  hidden: Set<Name>,
+  feed: [Candidate],
+  cursor: Int,
+  size: Int,
+) -> Bool {
+  0 <= cursor
+    and @next == cursor + @items.size
+    and @next <= feed.size
+    and (every i, item in @items { shows(item, plan, hidden, feed, cursor + i) })
+    and match @end {
+      none => @items.size == size
+      some(reason) =>
+        @items.size < size and @next == feed.size and is_fair_ending(plan, hidden, feed, reason)
     }
 }
 
@@ -55,12 +74,11 @@ pub fn serve(
   require cursor <= feed.size
   claim feed.size >= (old feed).size and feed[..(old feed).size] == old feed
   claim if is_sound(plan, old feed) { is_sound(plan, feed) }
-  claim result.next == cursor + result.items.size and result.next <= feed.size
-  claim every i, item in result.items { shows(item, plan, hidden, feed, cursor + i) }
-  claim match result.end {
-    none => result.items.size == size
-    some(reason) => result.next == feed.size and is_fair_ending(plan, hidden, feed, reason)
-  }
+  claim is_blended(plan, hidden, feed, (old feed).size)
+  claim result.is_cut_from(plan, hidden, feed, cursor, size)
+
+  // A position that was filled early would miss a hide that came before it was sent.
+  claim feed.size == max((old feed).size, result.next)
 
   end = blend.extend(plan, hidden, edit feed, cursor + size)
   next = min(cursor + size, feed.size)

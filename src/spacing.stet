@@ -49,6 +49,10 @@ pub spec fn keeps_all(rules: [Rule], feed: [Candidate], video: Video) -> Bool {
   every rule in rules { not rule.is_broken_by(feed, video) }
 }
 
+pub spec fn names_broken(rules: [Rule], feed: [Candidate], video: Video) -> List<Name> {
+  rules.filter(rule => rule.is_broken_by(feed, video)).map(rule => rule.name)
+}
+
 // Whether the first rule that just one of the two videos would break is one that `a` keeps.
 pub spec fn relaxes_less(rules: [Rule], feed: [Candidate], a: Video, b: Video) -> Bool {
   any at, rule in rules {
@@ -152,7 +156,7 @@ pub proof fn penalties_give_order(
 
 // Returns the names of the rules that the video breaks by coming after `feed`.
 pub fn broken_by(rules: [Rule], feed: [Candidate], video: Video) -> List<Name> {
-  claim result == rules.filter(rule => rule.is_broken_by(feed, video)).map(rule => rule.name)
+  claim result == names_broken(rules, feed, video)
 
   rules.filter(rule => Tally(rule, feed).objects_to(video)).map(rule => rule.name)
 }
