@@ -142,3 +142,43 @@ proof fn has_one_best_choice(
   require is_best_choice(plan, hidden, feed, a), is_best_choice(plan, hidden, feed, b)
   claim a == b
 }
+
+// While a source has a video that fits, no other gets ahead of it by more than rounding explains:
+// (taken - 1/2) / share of any source is at most (taken + 1/2) / share of this one.
+pub proof fn no_source_is_starved(
+  plan: Plan,
+  hidden: Set<Name>,
+  feed: [Candidate],
+  mine: Size,
+  theirs: Size,
+) {
+  require mine < plan.sources.size, theirs < plan.sources.size, is_blended(plan, hidden, feed, 0)
+  require every at in 0..feed.size {
+    any candidate in plan.candidates {
+      candidate.source == mine and fits(plan, hidden, feed[..at], candidate.video)
+    }
+  }
+
+  claim (2 * shares.taken(feed, theirs) - 1) * plan.sources[mine].share
+    <= (2 * shares.taken(feed, mine) + 1) * plan.sources[theirs].share
+
+  if feed.last() is some(last) {
+    before = feed[..feed.size - 1]
+    no_source_is_starved(plan, hidden, before, mine, theirs)
+    prove is_best_choice(plan, hidden, before, last)
+    prove not shares.is_due_before(plan.sources, before, mine, last.source)
+  }
+}
+
+// A video never goes ahead of a better ranked one that fits, from its own source.
+pub proof fn no_rank_is_skipped(
+  plan: Plan,
+  hidden: Set<Name>,
+  feed: [Candidate],
+  winner: Size,
+  better: Size,
+) {
+  require is_winner(plan, hidden, feed, winner), better < winner
+  require plan.candidates[better].source == plan.candidates[winner].source
+  claim not fits(plan, hidden, feed, plan.candidates[better].video)
+}
