@@ -42,14 +42,56 @@ pub const database = saved_state.Database<State>.new()
 pub fn State.new() -> State { State {} }
 
 pub State is saved_state.Stored {
-  // This runs after every change, and nothing is saved if a rule is broken.
+  // This runs after every change, and nothing is saved if a rule is broken. Each is also proved of
+  // every request, and of expiry.
   fn rules(before: State, after: State, edit tx: saved_state.Tx) {
     positions_are_fixed = after.served.all_changes(
       before.served,
-      ((id, _), earlier, _) => earlier is none or not after.sessions.has(id),
+      ((id, _), earlier, _) => (earlier is none) == after.sessions.has(id),
     )
-    tx.guard_rule("a served position stays as it is while its session lasts", positions_are_fixed)
-    tx.guard_rule("a commit is never forgotten", after.seen.all_old_rows(before.seen, _ => false))
+    kept_positions = tx.keeps_rule(
+      "a position is added only to a session, and stays as it is while that lasts",
+      positions_are_fixed,
+    )
+    proved require kept_positions
+
+    commits_stay = after.seen.all_old_rows(before.seen, _ => false)
+    kept_commits = tx.keeps_rule("a commit is never forgotten", commits_stay)
+    proved require kept_commits
+
+    plans_are_fixed = after.plans.all_changes(
+      before.plans,
+      (id, earlier, _) => (earlier is none) == after.sessions.has(id),
+    )
+    kept_plans = tx.keeps_rule(
+      "a plan is added only with a session, and stays as it is while that lasts",
+      plans_are_fixed,
+    )
+    proved require kept_plans
+
+    sessions_carry_on = after.sessions.all_changes(
+      before.sessions,
+      (_, earlier, later) => match (earlier, later) {
+        (some(was), some(now)) =>
+          now.viewer == was.viewer and now.expires == was.expires and now.hidden.has_all(was.hidden)
+        else => true
+      },
+    )
+    kept_sessions =
+      tx.keeps_rule("a session keeps its viewer, its expiry and its hides", sessions_carry_on)
+    proved require kept_sessions
+
+    rows_go_together = after.sessions.all_changes(before.sessions, (id, _, later) => {
+      if later is none {
+        not after.plans.has(id) and after.served.count_under(id) == 0
+      } else {
+        after.plans.has(id)
+      }
+    })
+
+    kept_rows =
+      tx.keeps_rule("a session has a plan, and leaves no rows when it ends", rows_go_together)
+    proved require kept_rows
   }
 }
 
@@ -79,15 +121,27 @@ pub fn State.open(edit self, id: Str, viewer: Name, sources: Sources, rules: Rul
     }
   }
 
-  // Refusing would lock a viewer out for a day if their client never closed its sessions.
   oldest_first = @sessions.all_by(it => it.by_viewer).under(viewer).keys()
-  if oldest_first.size >= max_sessions_per_viewer { @close(oldest_first[0]) }
-
   @sessions.insert(id, Session { viewer, expires: now + session_lifetime })
   @plans.insert(id, plan.pin(sources, rankings, rules, seen))
+
+  // Refusing would lock a viewer out for a day if their client never closed its sessions.
+  if oldest_first.size >= max_sessions_per_viewer { @close(oldest_first[0]) }
 }
 
 pub fn State.page(edit self, id: Str, cursor: Size, size: PageSize) -> Page fails Problem {
+  claim if succeeds {
+    @sessions.row(id) is not none and @plans.row(id) is not none
+  } else {
+    identical(self, old self)
+  }
+
+  claim every key: (Text, Int) {
+    if key.0 != id or (old @served).row(key) is not none {
+      @served.row(key) == (old @served).row(key)
+    }
+  }
+
   session = @session(id)
   var feed = @served.all().under(id).values()
   served = feed.size
@@ -111,24 +165,66 @@ pub fn State.hide(edit self, id: Str, creator: Name) fails Problem {
   if has_videos and session.hidden.add(creator) { @sessions.put(id, session) }
 }
 
+spec fn State.has_served(self, id: Str, video: Str) -> Bool {
+  any position: Int {
+    @served.row((id, position)) is some(entry) and entry.video.id == video
+  }
+}
+
+fn State.served_ids(self, id: Str) -> Set<Name> {
+  claim every video: Name { result.has(video) == @has_served(id, video) }
+
+  rows = @served.all().under(id).to_list()
+  prove every (key, entry) in rows {
+    key.0 == id and @served.row((id, key.1)) == entry and @has_served(id, entry.video.id)
+  }
+
+  prove every position: Int {
+    if @served.row((id, position)) is some(entry) { rows.has(((id, position), entry)) }
+  }
+
+  Set.of(rows.map(((_, entry)) => entry.video.id))
+}
+
 // Records that the viewer was shown these videos. Sessions that are already open aren't affected.
 pub fn State.commit(edit self, id: Str, videos: [Name]) fails Problem {
+  claim succeeds
+    == (@sessions.row(id) is not none and every video in videos { @has_served(id, video) })
+  claim every key: (Name, Name) {
+    (@seen.row(key) is not none)
+      == ((old @seen).row(key) is not none
+        or (succeeds and @sessions.row(id)?.viewer == key.0 and videos.has(key.1)))
+  }
+
   viewer = @session(id).viewer
-  served = Set.of(@served.all().under(id).map(row => row.value().video.id))
+  served = @served_ids(id)
   if videos.first_where(video => not served.has(video)) is some(stray) {
     fail Problem { code: :not_served, message: "this session hasn't served {stray}" }
   }
 
-  for video in videos {
+  for done, video in videos {
+    invariant every key: (Name, Name) {
+      (@seen.row(key) is not none)
+        == ((old @seen).row(key) is not none or (viewer == key.0 and videos[..done].has(key.1)))
+    }
+
     if not @seen.has((viewer, video)) { @seen.insert((viewer, video), Seen {}) }
   }
 }
 
 // Closing a session that's already gone does nothing, so it's safe to repeat.
 pub fn State.close(edit self, id: Str) {
+  claim @sessions.row(id) is none and @sessions.differs_only_at(old @sessions, id)
+  claim @plans.row(id) is none and @plans.differs_only_at(old @plans, id)
+  claim every key: (Text, Int) {
+    @served.row(key) == if key.0 == id { none } else { (old @served).row(key) }
+  }
+
+  claim @served.count_in(:under(id)) == 0
+
   @sessions.remove(id)
   @plans.remove(id)
-  for key in @served.all().under(id).keys() { @served.remove(key) }
+  _ = @served.remove_range(:under(id))
 }
 
 // Runs until the server stops.

@@ -46,6 +46,71 @@ test "a session keeps the lists that it was opened with" {
   expect state.open_on_all("u", "ann") fails Problem { code: :unknown_list, .. }
 }
 
+// Returns the name of the store's rule that the change breaks.
+fn State.refusal_of(self, change: fn(edit State)) -> Text? {
+  var after = copy self, tx = saved_state.fake_tx("", Moment.epoch())
+  change(edit after)
+  saved_state.run_rules(self, after, edit tx)
+  (tx.broken_rule?.text()).map(line => copy Str(line))
+}
+
+test "the store refuses to change or remove a session's plan, or to save one that has no session" {
+  before = with_session("a1 b1")
+  var other = before.plans.all().values()[0]
+  other.candidates.reverse()
+
+  mistake = each(0..3)
+  expect before.refusal_of(state => match mistake {
+    0 => state.plans.put("s", other)
+    1 => state.plans.remove("s")
+    else => state.plans.put("t", other)
+  }) == "a plan is added only with a session, and stays as it is while that lasts"
+}
+
+test "the store refuses to lose a hide, or to change a session's viewer or expiry" {
+  var before = with_session("a1 b1")
+  before.hide("s", "a")
+  was = before.session("s")
+  now = each(
+    Session { ..was, hidden: Set.of<Name>(["b"]) },
+    Session { ..was, viewer: "bo" },
+    Session { ..was, expires: was.expires + 1s },
+  )
+  expect before.refusal_of(state => state.sessions.put("s", now))
+    == "a session keeps its viewer, its expiry and its hides"
+}
+
+test "the store refuses to leave an ended session's rows, or to save a session with no plan" {
+  var before = with_session("a1")
+  expect before.ids("s", 0, 1) == "a1"
+
+  mistake = each(0..3)
+  expect before.refusal_of(state => {
+    state.sessions.remove("s")
+    if mistake != 0 { state.plans.remove("s") }
+    if mistake != 1 { state.served.remove(("s", 0)) }
+    if mistake == 2 {
+      state.sessions.put("t", Session { viewer: "bo", expires: Moment.epoch() })
+    }
+  }) == "a session has a plan, and leaves no rows when it ends"
+}
+
+test "the store refuses a position that has no session" {
+  entry = Candidate { source: 0, video: samples.ranking("a1")[0] }
+  expect with_session("a1").refusal_of(state => state.served.put(("t", 0), entry))
+    == "a position is added only to a session, and stays as it is while that lasts"
+}
+
+test "the store accepts a hide, a close, and an open that closes the viewer's oldest session" {
+  var before = with_session("a1 b1")
+  expect before.ids("s", 0, 1) == "a1"
+  for n in 1..100 { before.open_on_all("{n}", "ann", Moment.from_seconds(n)) }
+
+  expect before.refusal_of(state => state.hide("s", "a")) is none
+  expect before.refusal_of(state => state.close("s")) is none
+  expect before.refusal_of(state => state.open_on_all("t", "ann")) is none
+}
+
 test "the store refuses to change or remove a served position" {
   var before = with_session("a1 b1")
   expect before.ids("s", 0, 1) == "a1"
