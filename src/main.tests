@@ -1,8 +1,10 @@
 // These tests run the real main on a simulated network, disk and clock.
 import json
 import tasks
+import server/rules
 import server/scenarios {
-  checkpoint, close, move_clock, power_loss, send_sigterm, set_disk_fault, start, wait, write_bytes,
+  checkpoint, close, kill, main_host, move_clock, power_loss, send_sigterm, set_disk_fault, start,
+  wait, write_bytes,
 }
 import ./samples
 
@@ -270,6 +272,36 @@ test "a session ends when it's closed, or a day after it was opened" {
     expect ids_in(send("a", page_request(left_open, 0, 1))) == "a1"
     wait(1m)
     expect is_error(send("a", page_request(left_open, 0, 1)), "unknown_session")
+  })
+}
+
+// Kills the server, and counts the saved sessions, plans, positions and commits.
+fn count_saved_rows() -> List<Size> {
+  kill()
+  main_host().run_function(() => {
+    with saved_state.Store = saved_state_disk.open_in(database, "data") {
+      database.change(rules.no_caller(), (saved, _) => state.row_counts(saved))
+    }
+  })
+}
+
+test "an expired session's rows are gone from the disk, and its commits aren't" {
+  with_server(() => {
+    put_all("a1 b1 c1")
+    session = open()
+    expect ids_in(send("a", page_request(session, 0, 3))) == "a1 b1 c1"
+    expect send("a", commit_request(session, ["a1"])) == ok
+    move_clock(1h)
+    expect ids_in(send("a", page_request(open(), 0, 9))) == "b1 c1"
+    expect count_saved_rows() == [2, 2, 5, 1]
+
+    // The first session expires while the server is running, or while it's down.
+    is_running = each(true, false)
+    if is_running { start([]) }
+    move_clock(23h)
+    if not is_running { start([]) }
+    wait(1m)
+    expect count_saved_rows() == [1, 1, 2, 1]
   })
 }
 

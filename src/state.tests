@@ -13,6 +13,10 @@ fn State.open_on_all(edit self, id: Str, viewer: Name, now: Moment = Moment.epoc
   @open(id, viewer, [Source { list: "all", share: 1 }], [], now)
 }
 
+pub fn row_counts(state: State) -> List<Size> {
+  [state.sessions.size(), state.plans.size(), state.served.size(), state.seen.size()]
+}
+
 // A hidden position is "-".
 fn State.ids(edit self, id: Str, cursor: Size, size: PageSize) -> Text {
   @page(id, cursor, size).items.map(item => item.video?.id else "-").join(" ")
