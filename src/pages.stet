@@ -63,6 +63,24 @@ pub spec fn Page.is_cut_from(
     }
 }
 
+// Whether serving the page took the feed from `before` to `after`. It grows by the rules, and only
+// as far as the page, since a position that was filled early would miss a hide that came in
+// between.
+pub spec fn Page.is_served_from(
+  self,
+  plan: Plan,
+  hidden: Set<Name>,
+  before: [Candidate],
+  after: [Candidate],
+  cursor: Int,
+  size: Int,
+) -> Bool {
+  after.size == max(before.size, @next)
+    and after[..before.size] == before
+    and is_blended(plan, hidden, after, before.size)
+    and @is_cut_from(plan, hidden, after, cursor, size)
+}
+
 // Returns the page that begins at position `cursor`, and adds any new positions to the feed.
 pub fn serve(
   plan: Plan,
@@ -72,13 +90,8 @@ pub fn serve(
   size: PageSize,
 ) -> Page {
   require cursor <= feed.size
-  claim feed.size >= (old feed).size and feed[..(old feed).size] == old feed
   claim if is_sound(plan, old feed) { is_sound(plan, feed) }
-  claim is_blended(plan, hidden, feed, (old feed).size)
-  claim result.is_cut_from(plan, hidden, feed, cursor, size)
-
-  // A position that was filled early would miss a hide that came before it was sent.
-  claim feed.size == max((old feed).size, result.next)
+  claim result.is_served_from(plan, hidden, old feed, feed, cursor, size)
 
   end = blend.extend(plan, hidden, edit feed, cursor + size)
   next = min(cursor + size, feed.size)

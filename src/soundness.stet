@@ -32,7 +32,8 @@ spec fn has_episodes_in_order(plan: Plan, feed: [Candidate]) -> Bool {
 }
 
 pub spec fn is_sound(plan: Plan, feed: [Candidate]) -> Bool {
-  has_no_repeats(feed)
+  (every entry in feed { plan.candidates.has(entry) })
+    and has_no_repeats(feed)
     and has_episodes_in_order(plan, feed)
     and every rule in plan.rules { rule.optional or obeys(rule, feed) }
 }
@@ -40,7 +41,7 @@ pub spec fn is_sound(plan: Plan, feed: [Candidate]) -> Bool {
 pub proof fn starts_sound(plan: Plan) { claim is_sound(plan, []) }
 
 pub proof fn stays_sound(plan: Plan, hidden: Set<Name>, feed: [Candidate], next: Candidate) {
-  require is_sound(plan, feed)
+  require is_sound(plan, feed), plan.candidates.has(next)
   require pool.is_ready(plan.candidates, hidden, feed, next.video)
   require spacing.keeps_required(plan.rules, feed, next.video)
   claim is_sound(plan, feed + [next])

@@ -1,10 +1,13 @@
 // The stored data, and what each request does to it.
+part validity
+
 import server/jobs
 import server/saved_state
 import server/store
 import ./pages { Page, PageSize }
 import ./plan { Candidate, Plan, Sources }
 import ./problem { Problem }
+import ./soundness { is_sound }
 import ./spacing { Rules }
 import ./video { Name, Ranking }
 
@@ -92,6 +95,10 @@ pub State is saved_state.Stored {
     kept_rows =
       tx.keeps_rule("a session has a plan, and leaves no rows when it ends", rows_go_together)
     proved require kept_rows
+
+    if not tx.skips_proof {
+      proved require if before.is_valid() { after.is_valid() }
+    }
   }
 }
 
@@ -113,6 +120,8 @@ fn State.session(self, id: Str) -> Session fails Problem {
 
 pub fn State.open(edit self, id: Str, viewer: Name, sources: Sources, rules: Rules, now: Moment)
     fails Problem {
+  claim if succeeds and (old self).is_valid() { @is_valid() }
+
   rankings = sources.map(source => @ranking(source.list))
   var seen = Set<Name>()
   for ranking in rankings {
@@ -124,9 +133,42 @@ pub fn State.open(edit self, id: Str, viewer: Name, sources: Sources, rules: Rul
   oldest_first = @sessions.all_by(it => it.by_viewer).under(viewer).keys()
   @sessions.insert(id, Session { viewer, expires: now + session_lifetime })
   @plans.insert(id, plan.pin(sources, rankings, rules, seen))
+  prove if (old self).is_valid() { @is_valid_at(id) } by {
+    prove (old self).is_valid_at(id)
+    feed_is_known(self, id, [], 0)
+  }
+
+  proof stays_valid(old self, self, id)
 
   // Refusing would lock a viewer out for a day if their client never closed its sessions.
   if oldest_first.size >= max_sessions_per_viewer { @close(oldest_first[0]) }
+}
+
+fn State.feed(self, id: Str) -> List<Candidate> {
+  claim if @has_feed(id, @feed_of(id)) { result == @feed_of(id) }
+
+  rows = @served.all().under(id).to_list()
+  spec feed = @feed_of(id)
+  prove every (key, entry) in rows { key.0 == id and @served.row((id, key.1)) == entry }
+  prove every position: Int {
+    if @served.row((id, position)) is some(entry) { rows.has(((id, position), entry)) }
+  }
+
+  prove every j in 0..rows.size {
+    every i in 0..j { rows[i].0.1 < rows[j].0.1 }
+  }
+
+  prove if @has_feed(id, feed) {
+    rows.size == feed.size and every i in 0..rows.size { rows[i].0.1 == i }
+  } by {
+    prove every position in 0..feed.size { rows.map(row => row.0.1).has(position) } by {
+      prove rows.has(((id, position), feed[position]))
+    }
+
+    has_no_gaps(rows.map(row => row.0.1), feed.size)
+  }
+
+  rows.map(((_, entry)) => entry)
 }
 
 pub fn State.page(edit self, id: Str, cursor: Size, size: PageSize) -> Page fails Problem {
@@ -142,8 +184,27 @@ pub fn State.page(edit self, id: Str, cursor: Size, size: PageSize) -> Page fail
     }
   }
 
+  claim if (old self).is_valid() { @is_valid() }
+  claim if (old self).is_valid() {
+    succeeds == (@sessions.row(id) is not none and cursor <= (old self).feed_of(id).size)
+  }
+
+  claim if succeeds and (old self).is_valid() {
+    @sessions.row(id) is some(own)
+      and @plans.row(id) is some(pinned)
+      and result.is_served_from(
+        pinned,
+        own.hidden,
+        (old self).feed_of(id),
+        @feed_of(id),
+        cursor,
+        size,
+      )
+  }
+
+  prove if @is_valid() { @is_valid_at(id) }
   session = @session(id)
-  var feed = @served.all().under(id).values()
+  var feed = @feed(id)
   served = feed.size
   if cursor > served {
     fail Problem { code: :bad_cursor, message: "the cursor can be at most {served}" }
@@ -151,12 +212,23 @@ pub fn State.page(edit self, id: Str, cursor: Size, size: PageSize) -> Page fail
 
   page = @plans.read(id, pinned => pages.serve(pinned, session.hidden, edit feed, cursor, size))
     else panic("every session has a plan")
-  for position in served..feed.size { @served.insert((id, position), feed[position]) }
+  for position in served..feed.size {
+    invariant if (old self).is_valid() { @has_feed(id, feed[..position]) }
 
+    @served.insert((id, position), feed[position])
+  }
+
+  prove if (old self).is_valid() { @feed_of(id) == feed and @is_valid_at(id) } by {
+    feed_is_known(self, id, feed, 0)
+  }
+
+  proof stays_valid(old self, self, id)
   page
 }
 
 pub fn State.hide(edit self, id: Str, creator: Name) fails Problem {
+  claim if (old self).is_valid() { @is_valid() }
+
   var session = @session(id)
   has_videos =
     @plans.read(id, pinned => pinned.has_creator(creator)) else panic("every session has a plan")
@@ -196,6 +268,8 @@ pub fn State.commit(edit self, id: Str, videos: [Name]) fails Problem {
         or (succeeds and @sessions.row(id)?.viewer == key.0 and videos.has(key.1)))
   }
 
+  claim if (old self).is_valid() { @is_valid() }
+
   viewer = @session(id).viewer
   served = @served_ids(id)
   if videos.first_where(video => not served.has(video)) is some(stray) {
@@ -221,10 +295,13 @@ pub fn State.close(edit self, id: Str) {
   }
 
   claim @served.count_in(:under(id)) == 0
+  claim if (old self).is_valid() { @is_valid() }
 
   @sessions.remove(id)
   @plans.remove(id)
   _ = @served.remove_range(:under(id))
+  proof feed_is_known(self, id, [], 0)
+  proof stays_valid(old self, self, id)
 }
 
 // Runs until the server stops.

@@ -1,0 +1,86 @@
+// What's true of the saved data between changes. Nothing here runs in the server.
+part of state
+
+const max_feed_size = 1 << 48  // No list is longer.
+
+// Whether the session's saved positions are just these, numbered from 0 with no gaps.
+spec fn State.has_feed(self, id: Str, feed: [Candidate]) -> Bool {
+  feed.size <= max_feed_size
+    and every position: Int { @served.row((id, position)) == feed.get(position) }
+}
+
+spec fn State.feed_of(self, id: Str) -> List<Candidate> { feed_from(@served, id, 0) }
+
+// The session's saved positions, from `start` up to the first that's missing.
+spec fn feed_from(
+  served: store.Table<(Text, Int), Candidate>,
+  id: Str,
+  start: Int,
+) -> List<Candidate> {
+  opaque
+
+  decreases max_feed_size - start
+
+  if not (0 <= start < max_feed_size) { return [] }
+  entry = served.row((id, start)) else return []
+  [entry] + feed_from(served, id, start + 1)
+}
+
+// A session's saved feed is sound for its saved plan, and an id that has no plan has no feed.
+spec fn State.is_valid_at(self, id: Str) -> Bool {
+  feed = @feed_of(id)
+  @has_feed(id, feed)
+    and if @plans.row(id) is some(pinned) { is_sound(pinned, feed) } else { feed.is_empty() }
+}
+
+pub spec fn State.is_valid(self) -> Bool {
+  every id: Text { @is_valid_at(id) }
+}
+
+pub proof fn starts_valid() { claim State {}.is_valid() }
+
+proof fn feed_is_known(state: State, id: Str, feed: [Candidate], start: Int) {
+  require state.has_feed(id, feed), 0 <= start <= feed.size
+  claim feed_from(state.served, id, start) == feed[start..]
+  decreases feed.size - start
+
+  prove if start < max_feed_size { state.served.row((id, start)) == feed.get(start) }
+
+  if start < feed.size { feed_is_known(state, id, feed, start + 1) }
+}
+
+// Whether every other session has the same plan and positions in both.
+spec fn State.differs_only_in(self, before: State, id: Str) -> Bool {
+  (every other: Text { other == id or @plans.row(other) == before.plans.row(other) })
+    and every key: (Text, Int) { key.0 == id or @served.row(key) == before.served.row(key) }
+}
+
+proof fn stays_valid(before: State, after: State, id: Str) {
+  require after.differs_only_in(before, id)
+  claim if before.is_valid() and after.is_valid_at(id) { after.is_valid() }
+
+  prove every other: Text {
+    if other != id and before.is_valid_at(other) { after.is_valid_at(other) }
+  } by {
+    prove after.has_feed(other, before.feed_of(other))
+    feed_is_known(after, other, before.feed_of(other), 0)
+  }
+}
+
+// Rising numbers that cover 0..size, and nothing else, are just those in order.
+proof fn has_no_gaps(positions: [Int], size: Int) {
+  require size >= 0, every position in positions { 0 <= position < size }
+  require every position in 0..size { positions.has(position) }
+  require every j in 0..positions.size {
+    every i in 0..j { positions[i] < positions[j] }
+  }
+
+  claim positions.size == size and every i, position in positions { position == i }
+  decreases size
+
+  if size > 0 {
+    prove positions.has(size - 1)
+    prove positions[positions.size - 1] == size - 1
+    has_no_gaps(positions[..positions.size - 1], size - 1)
+  }
+}
