@@ -27,14 +27,14 @@ spec fn has_video(candidates: [Candidate], id: Str) -> Bool {
 
 // Every source's videos in turn, best first, as its own list describes them.
 pub spec fn listed(rankings: [Ranking]) -> List<Candidate> {
-  require rankings.size <= max_sources
+  require rankings.size <= 1 << 48  // No list is longer.
 
   last = rankings.last() else return []
   source = rankings.size - 1
   listed(rankings[..source]) + last.map(video => Candidate { source, video })
 }
 
-spec fn unseen(entries: [Candidate], seen: Set<Name>) -> List<Candidate> {
+pub spec fn unseen(entries: [Candidate], seen: Set<Name>) -> List<Candidate> {
   entries.filter(entry => not seen.has(entry.video.id))
 }
 

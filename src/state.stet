@@ -118,19 +118,87 @@ fn State.session(self, id: Str) -> Session fails Problem {
   @sessions.get(id) else fail Problem { code: :unknown_session, message: "there's no such session" }
 }
 
-pub fn State.open(edit self, id: Str, viewer: Name, sources: Sources, rules: Rules, now: Moment)
-    fails Problem {
-  claim if succeeds and (old self).is_valid() { @is_valid() }
+pub spec fn State.has_seen(self, viewer: Name, video: Name) -> Bool {
+  @seen.row((viewer, video)) is not none
+}
 
-  rankings = sources.map(source => @ranking(source.list))
+// The videos of these sources' saved lists, less those that this viewer has committed.
+spec fn State.unseen_by(self, viewer: Name, sources: Sources) -> List<Candidate> {
+  plan.listed(sources.map(source => @lists.row(source.list)?.videos else []))
+    .filter(entry => not @has_seen(viewer, entry.video.id))
+}
+
+// Returns the ids in these lists that the viewer has committed.
+fn State.seen_among(self, viewer: Name, rankings: [Ranking]) -> Set<Name> {
+  claim every entry in plan.listed(rankings) {
+    result.has(entry.video.id) == @has_seen(viewer, entry.video.id)
+  }
+
   var seen = Set<Name>()
-  for ranking in rankings {
-    for video in ranking {
+  for source, ranking in rankings {
+    invariant every id in seen { @has_seen(viewer, id) }
+    invariant every entry in plan.listed(rankings[..source]) {
+      seen.has(entry.video.id) or not @has_seen(viewer, entry.video.id)
+    }
+
+    for rank, video in ranking {
+      invariant every id in seen { @has_seen(viewer, id) }
+      invariant every entry in plan.listed(rankings[..source]) {
+        seen.has(entry.video.id) or not @has_seen(viewer, entry.video.id)
+      }
+
+      invariant every each in ranking[..rank] {
+        seen.has(each.id) or not @has_seen(viewer, each.id)
+      }
+
       if @seen.has((viewer, video.id)) { seen.add(video.id) }
     }
   }
 
-  oldest_first = @sessions.all_by(it => it.by_viewer).under(viewer).keys()
+  seen
+}
+
+// Returns their ids, oldest first.
+fn State.sessions_of(self, viewer: Name) -> List<Text> {
+  claim every id in result {
+    @sessions.row(id) is some(session) and session.viewer == viewer
+  }
+
+  @sessions.all_by(it => it.by_viewer).under(viewer).keys()
+}
+
+pub fn State.open(edit self, id: Str, viewer: Name, sources: Sources, rules: Rules, now: Moment)
+    fails Problem {
+  claim succeeds == every source in sources { @lists.row(source.list) is not none }
+  claim if succeeds {
+    @sessions.row(id) is some(own)
+      and own.viewer == viewer
+      and own.expires == now + 24h
+      and own.hidden.is_empty()
+  }
+
+  claim if succeeds {
+    @plans.row(id) is some(pinned)
+      and pinned.sources == sources
+      and pinned.rules == rules
+      and plan.is_copy_of(pinned.candidates, @unseen_by(viewer, sources))
+  }
+
+  // Nobody loses a session because another viewer opened one.
+  claim every other: Text {
+    if (old @sessions).row(other) is some(theirs) and theirs.viewer != viewer {
+      identical(@sessions.row(other), some(theirs))
+    }
+  }
+
+  claim if succeeds and (old self).is_valid() { @is_valid() }
+
+  rankings = sources.map(source => @ranking(source.list))
+  seen = @seen_among(viewer, rankings)
+  prove rankings == sources.map(source => @lists.row(source.list)?.videos else [])
+  prove plan.unseen(plan.listed(rankings), seen) == @unseen_by(viewer, sources)
+
+  oldest_first = @sessions_of(viewer)
   @sessions.insert(id, Session { viewer, expires: now + session_lifetime })
   @plans.insert(id, plan.pin(sources, rankings, rules, seen))
   prove if (old self).is_valid() { @is_valid_at(id) } by {
@@ -227,6 +295,20 @@ pub fn State.page(edit self, id: Str, cursor: Size, size: PageSize) -> Page fail
 }
 
 pub fn State.hide(edit self, id: Str, creator: Name) fails Problem {
+  claim succeeds == ((old @sessions).row(id) is not none)
+  claim @sessions.differs_only_at(old @sessions, id)
+
+  // Of the session's videos, this hides the creator's, and no others.
+  claim if succeeds {
+    (old @sessions).row(id) is some(was)
+      and @sessions.row(id) is some(now)
+      and @plans.row(id) is some(pinned)
+      and every candidate in pinned.candidates {
+        now.hidden.has(candidate.video.creator)
+          == (candidate.video.creator == creator or was.hidden.has(candidate.video.creator))
+      }
+  }
+
   claim if (old self).is_valid() { @is_valid() }
 
   var session = @session(id)
@@ -295,6 +377,7 @@ pub fn State.close(edit self, id: Str) {
   }
 
   claim @served.count_in(:under(id)) == 0
+  claim identical(@seen, old @seen)
   claim if (old self).is_valid() { @is_valid() }
 
   @sessions.remove(id)

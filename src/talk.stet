@@ -11,6 +11,7 @@ import server/saved_state { Tx }
 import ./problem { Problem }
 import ./protocol { Greeting, Opened, Reply, Request }
 import ./state { State, database }
+import ./video { Name }
 
 const max_greeting_size = 1_024
 const max_line_size = 4 << 20       // The longest list fits, even if its names are all escapes.
@@ -76,6 +77,15 @@ fn respond(request: Request) -> Reply fails Problem {
 
 // Edits a draft of the State, which is discarded if the request is refused.
 fn run(edit state: State, edit tx: Tx, request: Request) -> Reply fails Problem {
+  // Only a commit makes a video count as seen.
+  claim if request is not :commit(_) {
+    every viewer: Name {
+      every video: Name {
+        state.has_seen(viewer, video) == (old state).has_seen(viewer, video)
+      }
+    }
+  }
+
   match request {
     :put_list(put) => state.put_list(put.list, put.videos)
     :remove_list(remove) => state.remove_list(remove.list)
