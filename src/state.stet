@@ -215,28 +215,29 @@ pub fn State.open(edit self, id: Str, viewer: Name, sources: Sources, rules: Rul
 fn State.feed(self, id: Str) -> List<Candidate> {
   claim if @has_feed(id, @feed_of(id)) { result == @feed_of(id) }
 
-  rows = @served.all().under(id).to_list()
-  spec feed = @feed_of(id)
-  prove every (key, entry) in rows { key.0 == id and @served.row((id, key.1)) == entry }
-  prove every position: Int {
-    if @served.row((id, position)) is some(entry) { rows.has(((id, position), entry)) }
-  }
-
-  prove every j in 0..rows.size {
-    every i in 0..j { rows[i].0.1 < rows[j].0.1 }
-  }
-
-  prove if @has_feed(id, feed) {
-    rows.size == feed.size and every i in 0..rows.size { rows[i].0.1 == i }
+  spec saved = @feed_of(id)
+  prove every key: (Text, Int) {
+    if @has_feed(id, saved) and key.0 == id { @served.row(key) == saved.get(key.1) }
   } by {
-    prove every position in 0..feed.size { rows.map(row => row.0.1).has(position) } by {
-      prove rows.has(((id, position), feed[position]))
+    prove @served.row((id, key.1)) == saved.get(key.1)
+  }
+
+  var feed = List<Candidate>()
+  for row in @served.all().under(id) {
+    invariant if @has_feed(id, saved) {
+      feed.size <= saved.size and feed == saved[..feed.size] and every key: (Text, Int) {
+        _rest.rows_left().has(key) == (key.0 == id and feed.size <= key.1 < saved.size)
+      }
     }
 
-    has_no_gaps(rows.map(row => row.0.1), feed.size)
+    prove if @has_feed(id, saved) { row.key().0 == id and row.key().1 == feed.size } by {
+      prove @served.row((id, feed.size)) is not none
+    }
+
+    feed.push(row.value())
   }
 
-  rows.map(((_, entry)) => entry)
+  feed
 }
 
 pub fn State.page(edit self, id: Str, cursor: Size, size: PageSize) -> Page fails Problem {

@@ -66,21 +66,3 @@ proof fn stays_valid(before: State, after: State, id: Str) {
     feed_is_known(after, other, before.feed_of(other), 0)
   }
 }
-
-// Rising numbers that cover 0..size, and nothing else, are just those in order.
-proof fn has_no_gaps(positions: [Int], size: Int) {
-  require size >= 0, every position in positions { 0 <= position < size }
-  require every position in 0..size { positions.has(position) }
-  require every j in 0..positions.size {
-    every i in 0..j { positions[i] < positions[j] }
-  }
-
-  claim positions.size == size and every i, position in positions { position == i }
-  decreases size
-
-  if size > 0 {
-    prove positions.has(size - 1)
-    prove positions[positions.size - 1] == size - 1
-    has_no_gaps(positions[..positions.size - 1], size - 1)
-  }
-}
