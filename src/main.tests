@@ -259,6 +259,42 @@ test "whatever fails, a page that was sent is still there after its creator is h
   })
 }
 
+test "whatever fails, a confirmed hide is kept" {
+  with_server(() => {
+    put_all("a1 b1")
+    session = open()
+    reply = simulate(() => send("a", hide_request(session, "a")))
+
+    close("a")
+    sign_in("a")
+    later = ids_in(send("a", page_request(session, 0, 9)))
+    if reply == ok {
+      expect later == "b1"
+    } else if is_error(reply, "try_later") {
+      expect later == "a1 b1"
+    } else {
+      expect later is "b1" | "a1 b1"
+    }
+  })
+}
+
+// The proofs stop at the State's methods, so this checks what a request passes to them.
+test "a session gets the viewer and the shares that were sent" {
+  with_server(() => {
+    put_all("b1 b2 b3 b4")
+    expect send("a", put_news) == ok
+    first = open()
+    expect ids_in(send("a", page_request(first, 0, 2))) == "b1 b2"
+    expect send("a", commit_request(first, ["b1"])) == ok
+
+    (viewer, expected) = each(("ann", "b2 a1 b3 b4"), ("bo", "b1 a1 b2 b3 b4"))
+    sources = `[{"list":"news","share":1},{"list":"all","share":2}]`
+    opened = send("a", `{"op":"open","viewer":"` + viewer + `","sources":` + sources + `}`)
+    expect ids_in(send("a", page_request(json.parse(opened).at("session").text(), 0, 9)))
+      == expected
+  })
+}
+
 test "a session ends when it's closed, or a day after it was opened" {
   with_server(() => {
     put_all("a1")
