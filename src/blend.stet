@@ -24,8 +24,6 @@ pub fn extend(plan: Plan, hidden: Set<Name>, edit feed: List<Candidate>, size: I
   }
 
   while feed.size < size {
-    invariant is_blended(plan, hidden, feed, (old feed).size)
-
     match next(plan, hidden, feed) {
       :place(candidate) => {
         prove if is_sound(plan, feed) { is_sound(plan, feed + [candidate]) } by {
@@ -78,7 +76,6 @@ fn next(plan: Plan, hidden: Set<Name>, feed: [Candidate]) -> Step {
         }
     }
 
-    invariant every other in plan.candidates[..index] { other.source < turns.size }
     invariant if best is some(leader) {
       leader.index < index
         and leader.penalty == spacing.bits(tallies, plan.candidates[leader.index].video)
@@ -109,24 +106,12 @@ fn next(plan: Plan, hidden: Set<Name>, feed: [Candidate]) -> Step {
       }
     } by {
       spacing.penalties_give_order(tallies, plan.rules, feed, chosen.video, other.video)
-      spacing.penalties_give_order(tallies, plan.rules, feed, other.video, chosen.video)
     }
 
-    prove is_winner(plan, hidden, feed, winner.index)
     return :place(plan.candidates[winner.index])
   }
 
   waiting = plan.candidates.filter(candidate => available.offers(candidate.video))
-  prove every i, rule in plan.rules {
-    tallies[i].rule == rule
-      and is_against(tallies[i], waiting) == is_in_the_way(plan, hidden, feed, rule)
-  }
-
-  prove if not waiting.is_empty() {
-    any rule in plan.rules { is_in_the_way(plan, hidden, feed, rule) }
-  } by {
-    prove not is_allowed(plan, hidden, feed, waiting[0].video)
-  }
 
   proof same_names(
     tallies,
@@ -141,6 +126,7 @@ spec fn is_against(tally: Tally, waiting: [Candidate]) -> Bool {
   not tally.rule.optional and any candidate in waiting { tally.objects_to(candidate.video) }
 }
 
+// Picking tallies gives the same names as picking their rules.
 proof fn same_names(tallies: [Tally], rules: [Rule], f: fn(Tally) -> Bool, g: fn(Rule) -> Bool) {
   require tallies.size == rules.size
   require every i, rule in rules {

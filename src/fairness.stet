@@ -128,7 +128,6 @@ pub proof fn blends_agree(
     has_one_best_choice(plan, hidden, short[..last], short[last], long[last])
   }
 
-  prove short == long[..short.size]
   prove if long.size > short.size { is_fair_choice(plan, hidden, short, long[short.size]) }
 }
 
@@ -165,7 +164,6 @@ pub proof fn no_source_is_starved(
   if feed.last() is some(last) {
     before = feed[..feed.size - 1]
     no_source_is_starved(plan, hidden, before, mine, theirs)
-    prove is_best_choice(plan, hidden, before, last)
     prove not shares.is_due_before(plan.sources, before, mine, last.source)
   }
 }

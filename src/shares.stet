@@ -33,10 +33,6 @@ pub fn turns_after(sources: Sources, feed: [Candidate]) -> List<Int> {
 
   var turns = List.filled(sources.size, 0)
   for mine, source in sources {
-    invariant every each in 0..sources.size {
-      turns[each] == if each < mine { ahead_of(sources, feed, each, sources.size) } else { 0 }
-    }
-
     for theirs, other in sources {
       invariant every each in 0..sources.size {
         turns[each]
@@ -68,6 +64,8 @@ spec fn ahead_of(sources: Sources, feed: [Candidate], source: Int, count: Int) -
   ahead_of(sources, feed, source, count - 1) + Int(is_due_before(sources, feed, count - 1, source))
 }
 
+// A source that's due sooner has fewer ahead of it: whatever is ahead of it is ahead of the other
+// too, and so is the source itself.
 proof fn counts_give_order(sources: Sources, feed: [Candidate], a: Int, b: Int, count: Int) {
   require 0 <= a < sources.size, 0 <= b < sources.size, 0 <= count <= sources.size
   claim if is_due_before(sources, feed, a, b) {
@@ -76,20 +74,5 @@ proof fn counts_give_order(sources: Sources, feed: [Candidate], a: Int, b: Int, 
     ahead_of(sources, feed, b, count) <= ahead_of(sources, feed, a, count)
   }
 
-  if count > 0 {
-    counts_give_order(sources, feed, a, b, count - 1)
-    order_is_total(sources, feed, count - 1, a, b)
-    order_is_total(sources, feed, count - 1, b, a)
-    order_is_total(sources, feed, a, b, count - 1)
-  }
-}
-
-// If a is due before b, then any source is due after a or before b.
-proof fn order_is_total(sources: Sources, feed: [Candidate], a: Int, b: Int, other: Int) {
-  require 0 <= other < sources.size
-  claim if is_due_before(sources, feed, a, b) {
-    is_due_before(sources, feed, a, other) or is_due_before(sources, feed, other, b)
-  }
-
-  claim not (is_due_before(sources, feed, a, b) and is_due_before(sources, feed, b, a))
+  if count > 0 { counts_give_order(sources, feed, a, b, count - 1) }
 }

@@ -124,6 +124,7 @@ pub fn penalty(tallies: [Tally], video: Video) -> Int? {
   cost
 }
 
+// The objections as a binary number, with the first rule's as its highest bit.
 pub spec fn bits(tallies: [Tally], video: Video) -> Int {
   claim result >= 0
 

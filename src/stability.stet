@@ -50,8 +50,6 @@ fn feed_after(
 
   var feed = copy start
   for ask in asks {
-    invariant grew_from(plan, hidden, feed, start)
-
     if ask.cursor <= feed.size { _ = serve_from(plan, hidden, edit feed, ask, start) }
   }
 
@@ -70,12 +68,7 @@ fn serve_from(
   claim grew_from(plan, hidden, feed, start)
   claim result.is_cut_from(plan, hidden, feed, ask.cursor, ask.size)
 
-  page = pages.serve(plan, hidden, edit feed, ask.cursor, ask.size)
-  prove every at in start.size..(old feed).size {
-    feed[..at] == (old feed)[..at] and feed[at] == (old feed)[at]
-  }
-
-  page
+  pages.serve(plan, hidden, edit feed, ask.cursor, ask.size)
 }
 
 proof fn pages_agree(
@@ -95,8 +88,4 @@ proof fn pages_agree(
   claim a == b
 
   fairness.blends_agree(plan, hidden, start, short, long)
-  prove a.next == b.next
-  prove a.end == b.end
-  prove every at in 0..short.size { short[..at] == long[..at] and short[at] == long[at] }
-  prove every i, item in a.items { item == b.items[i] }
 }

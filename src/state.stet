@@ -136,7 +136,6 @@ fn State.seen_among(self, viewer: Name, rankings: [Ranking]) -> Set<Name> {
 
   var seen = Set<Name>()
   for source, ranking in rankings {
-    invariant every id in seen { @has_seen(viewer, id) }
     invariant every entry in plan.listed(rankings[..source]) {
       seen.has(entry.video.id) or not @has_seen(viewer, entry.video.id)
     }
@@ -195,16 +194,12 @@ pub fn State.open(edit self, id: Str, viewer: Name, sources: Sources, rules: Rul
 
   rankings = sources.map(source => @ranking(source.list))
   seen = @seen_among(viewer, rankings)
-  prove rankings == sources.map(source => @lists.row(source.list)?.videos else [])
   prove plan.unseen(plan.listed(rankings), seen) == @unseen_by(viewer, sources)
 
   oldest_first = @sessions_of(viewer)
   @sessions.insert(id, Session { viewer, expires: now + session_lifetime })
   @plans.insert(id, plan.pin(sources, rankings, rules, seen))
-  prove if (old self).is_valid() { @is_valid_at(id) } by {
-    prove (old self).is_valid_at(id)
-    feed_is_known(self, id, [], 0)
-  }
+  prove if (old self).is_valid() { @is_valid_at(id) }
 
   proof stays_valid(old self, self, id)
 
@@ -218,8 +213,6 @@ fn State.feed(self, id: Str) -> List<Candidate> {
   spec saved = @feed_of(id)
   prove every key: (Text, Int) {
     if @has_feed(id, saved) and key.0 == id { @served.row(key) == saved.get(key.1) }
-  } by {
-    prove @served.row((id, key.1)) == saved.get(key.1)
   }
 
   var feed = List<Candidate>()
@@ -384,7 +377,6 @@ pub fn State.close(edit self, id: Str) {
   @sessions.remove(id)
   @plans.remove(id)
   _ = @served.remove_range(:under(id))
-  proof feed_is_known(self, id, [], 0)
   proof stays_valid(old self, self, id)
 }
 

@@ -44,8 +44,6 @@ proof fn feed_is_known(state: State, id: Str, feed: [Candidate], start: Int) {
   claim feed_from(state.served, id, start) == feed[start..]
   decreases feed.size - start
 
-  prove if start < max_feed_size { state.served.row((id, start)) == feed.get(start) }
-
   if start < feed.size { feed_is_known(state, id, feed, start + 1) }
 }
 
@@ -62,7 +60,6 @@ proof fn stays_valid(before: State, after: State, id: Str) {
   prove every other: Text {
     if other != id and before.is_valid_at(other) { after.is_valid_at(other) }
   } by {
-    prove after.has_feed(other, before.feed_of(other))
     feed_is_known(after, other, before.feed_of(other), 0)
   }
 }
