@@ -168,6 +168,7 @@ fn State.sessions_of(self, viewer: Name) -> List<Text> {
 
 pub fn State.open(edit self, id: Str, viewer: Name, sources: Sources, rules: Rules, now: Moment)
     fails Problem {
+  claim identical(@lists, old @lists) and identical(@seen, old @seen)
   claim succeeds == every source in sources { @lists.row(source.list) is not none }
   claim if succeeds {
     @sessions.row(id) is some(own)
@@ -234,6 +235,7 @@ fn State.feed(self, id: Str) -> List<Candidate> {
 }
 
 pub fn State.page(edit self, id: Str, cursor: Size, size: PageSize) -> Page fails Problem {
+  claim identical(self, State { ..old self, served: @served })
   claim if succeeds {
     @sessions.row(id) is not none and @plans.row(id) is not none
   } else {
@@ -336,6 +338,7 @@ fn State.served_ids(self, id: Str) -> Set<Name> {
 
 // Records that the viewer was shown these videos. Sessions that are already open aren't affected.
 pub fn State.commit(edit self, id: Str, videos: [Name]) fails Problem {
+  claim identical(self, State { ..old self, seen: @seen })
   claim succeeds
     == (@sessions.row(id) is not none and every video in videos { @has_served(id, video) })
   claim every key: (Name, Name) {
