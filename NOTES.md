@@ -20,6 +20,8 @@
 5. The feed doesn't end while a video still fits, and it says why it ended.
 6. Once I've hidden a creator, that session never sends me their videos again.
 7. What I've committed is left out of my later sessions, even after a crash, and nothing else is.
+8. Of the videos that fit, I get the best ranked one from the list that's furthest behind its share.
+9. A session keeps the lists that it pinned, and when it ends, only its commits are kept.
 
 ## Other rules that a user would notice
 - A list's next video is due at (videos taken + 1/2) / share, and a tie goes to the source that's

@@ -85,22 +85,45 @@ Requests run one at a time. The slowest that we found takes half a second: a pag
 
 ## What's proved
 
-These are proved of the code that pins lists, blends them and cuts pages, for calls that return.
-- No video appears twice in a feed, and a position keeps its video as the feed grows.
-- No window, wherever it falls, has more of a creator or topic than a required rule allows.
+The proofs are about calls that return, so they don't rule out a panic or a slow reply. They take
+the store's word for what its tables do.
+
+**Of the saved data, for every request and for expiry:**
+- A session's feed has only videos that it pinned, and none twice.
+- No window of it, wherever it falls, has more of a creator or topic than a required rule allows.
 - An episode comes after every earlier one of its series that the session pinned.
-- An optional rule is broken only if no video that could come next keeps every rule, and the item
-  names exactly the rules that it breaks.
+- While a session lasts, its viewer, its expiry, what it pinned and its served positions don't
+  change, and it never loses a hide.
+- A session that ends leaves nothing behind but its commits, and a commit is never forgotten.
+
+The last two are also checked on every change, and nothing is saved if one is broken. The first
+three are true of an empty store, and every change keeps them true, but nothing checks the data
+that's already on disk.
+
+**Of each operation on that data,** if the server has room for it and can save it:
+- `open` succeeds exactly if its lists exist. It pins their videos in rank order, less those that
+  its own viewer has committed and no others, each with its id's first description. It never closes
+  another viewer's session.
+- `page` succeeds exactly if the session exists and the cursor isn't past what it has served. Each
+  item has that position's saved video and list, and names exactly the rules that it breaks. If its
+  creator is hidden, it has none of those. No position past the page is filled.
+- `hide` hides that creator's videos in that session, and no others.
+- `commit` succeeds exactly if the session exists and has served every video named. It then records
+  just those, for that session's viewer. No other request records any.
+
+**Of each position that `page` fills:**
+- An optional rule is broken only if no video that could come next keeps every rule. A rule is kept
+  ahead of all those listed after it.
+- Among the videos that do equally well by the rules, it goes to the source that's due soonest by
+  its share, then to the source named first, and then to the best rank.
+- So with the same creators hidden throughout, a source that has always had a video that fits is
+  never behind another by more than rounding explains, which is half a video each.
 - The feed ends only if no video could come next. It's called `blocked` exactly when some video is
-  held back by required rules alone.
-- With the same creators hidden, blending gives the same sequence whatever sizes it's asked for.
-- A page never has a hidden creator's video.
-- Pinning leaves out the videos that it's told were seen, and no others. Finding those is only
-  tested.
+  held back by required rules alone, and then it names just the required rules that hold one back.
+- With the same creators hidden, a page is the same whatever pages and rewinds came before it.
 
-Two rules are checked on every change, and nothing is saved if one is broken: a served position
-stays as it is while its session lasts, and a commit is never forgotten.
-
-The rest is only tested. A slow model on generated sessions checks shares, ranks, which optional
-rule gives way, and that each session gets its own saved feed, hides and commits. Other tests cover
-the protocol, sign-in, expiry, clients that race, crashes, disk faults and the largest requests.
+**The rest is only tested.** That includes reading a request, passing its fields to the right
+operation and writing the reply. It also includes saving and removing lists, sign-in, that expiry
+runs on time, when a viewer has too many sessions and which one is closed, clients that race,
+crashes, disk faults and the largest requests. As a check on the claims' own wording, generated
+sessions of several viewers are compared with a slow model.
