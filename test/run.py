@@ -17,9 +17,9 @@ TOKEN = secrets.token_hex(16)
 
 
 @contextmanager
-def running_server(**settings):
+def running_server(data="data", **settings):
     server = subprocess.Popen(
-        [os.environ["PROGRAM"], "--listen", f"127.0.0.1:{PORT}"],
+        [os.environ["PROGRAM"], "--listen", f"127.0.0.1:{PORT}", "--data", data],
         env={**os.environ, "TOKENS": f"test:{TOKEN}", **settings},
         stdout=subprocess.PIPE,
     )
@@ -123,6 +123,31 @@ def fill_memory():
     assert client.send(request)["reply"] == "opened"
 
 
+def read_on_when_full():
+    """Opens sessions until one is refused, and reads them all to the end. A long one still works."""
+    client = Client()
+    lists = [f"long{n}" for n in range(3)]
+    for n, name in enumerate(lists):
+        client.call("put_list", list=name, videos=[longest_video(n * 2000 + i) for i in range(2000)])
+    long_session = client.open("patient", lists)
+    long_feed = client.read_all(long_session, 100)
+
+    client.call("put_list", list="short", videos=[longest_video(n) for n in range(500)])
+    request = {"op": "open", "sources": [{"list": "short", "share": 1}]}
+    sessions = []
+    while "session" in (reply := client.send(json.dumps({**request, "viewer": f"v{len(sessions)}"}))):
+        sessions.append(reply["session"])
+        assert len(sessions) < 1000
+    assert reply["code"] == "try_later" and len(sessions) > 100
+    for session in sessions:
+        assert len(client.read_all(session, 100)[0]) == 500
+        client.call("hide", session=session, creator=longest(1))
+
+    assert client.read_all(long_session, 100) == long_feed
+    client.call("commit", session=long_session, videos=long_feed[0][:100])
+    client.call("close", session=long_session)
+
+
 def watch_half(viewer):
     """Reads a whole feed, in pages whose size depends on the viewer, and commits every other video."""
     client = Client()
@@ -155,3 +180,6 @@ with running_server(STET_MEMORY="300M") as server:
     fill_memory()
     server.terminate()
     assert server.wait(10) == 0
+
+with running_server(data="small", STET_MEMORY="150M"):
+    read_on_when_full()
