@@ -1,5 +1,6 @@
 // These tests run the real main on a simulated network, disk and clock.
 import json
+import runtime
 import tasks
 import server/rules
 import server/scenarios {
@@ -349,5 +350,36 @@ test "a rewind still works when the disk is full" {
     set_disk_fault(:full)
     expect is_error(send("a", page_request(session, 1, 1)), "try_later")
     expect ids_in(send("a", page_request(session, 0, 1))) == "a1"
+  })
+}
+
+type Step = read_on | rewind | commit
+
+type Steps = List<Step> where it.size <= 6
+
+// Only a hide may add to what a session keeps in memory.
+test "an open session needs no more memory to be read, committed or closed" (steps: Steps) {
+  with_server(() => {
+    put_all("a1 b1 c1 d1 e1 f1")
+    session = open()
+    runtime.simulate_memory_shortage(true)
+    expect is_error(send("a", put_news), "try_later")
+
+    ids: List<Text> = ["a1", "b1", "c1", "d1", "e1", "f1"]
+    var served = 0
+    for step in steps {
+      match step {
+        :read_on => {
+          expect ids_in(send("a", page_request(session, served, 1))) == ids[served]
+          served += 1
+        }
+        :rewind => if served > 0 {
+          expect ids_in(send("a", page_request(session, 0, served))) == ids[..served].join(" ")
+        }
+        :commit => expect send("a", commit_request(session, ids[..served])) == ok
+      }
+    }
+
+    expect send("a", json.object().put("op", "close").put("session", session).finish()) == ok
   })
 }
