@@ -77,8 +77,9 @@ A name or an id has 1 to 64 bytes, a list up to 2,000 videos, a page 1 to 100, a
 1,000. A viewer's 101st open session closes their oldest.
 
 Each session keeps its own copy of its lists in memory, about 300 KB for 1,500 videos, so close it
-when it's done. When memory or the disk is full, a request that adds data gets `try_later`. As
-memory runs short, new lists and sessions are refused first, so that open sessions can go on.
+when it's done. What it has served is on disk. When memory or the disk is full, a request that adds
+data there gets `try_later`. As memory runs short, new lists and sessions are refused first, so that
+open sessions can go on. Of their requests, only a hide adds to what's kept in memory.
 
 Requests run one at a time. The slowest that we found takes half a second: a page of 100, from
 16,000 videos that each break 8 optional rules.

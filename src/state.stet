@@ -27,14 +27,17 @@ SessionIndexes is store.Indexes<Text, Session> {
   }
 }
 
+type Positions = store.Table<(Text, Int), Candidate, store.OnDisk>
+
 data Seen {}
 
-// A session's plan and feed are kept apart from it, since a change rewrites a whole row.
+// A session's plan and feed are kept apart from it, since a change rewrites a whole row. What grows
+// as a session is read is on disk, so that it can go on when memory is too short for a new one.
 pub type State {
   lists: store.Table<Name, RankedList> = store.Table(),
   sessions: store.Table<Text, Session, store.InMemory, SessionIndexes> = store.Table(),
   plans: store.Table<Text, Plan> = store.Table(),
-  served: store.Table<(Text, Int), Candidate> = store.Table(),          // by session and position
+  served: Positions = store.Table(),                                    // by session and position
   seen: store.Table<(Name, Name), Seen, store.OnDisk> = store.Table(),  // by viewer and video
 }
 

@@ -12,11 +12,7 @@ spec fn State.has_feed(self, id: Str, feed: [Candidate]) -> Bool {
 spec fn State.feed_of(self, id: Str) -> List<Candidate> { feed_from(@served, id, 0) }
 
 // The session's saved positions, from `start` up to the first that's missing.
-spec fn feed_from(
-  served: store.Table<(Text, Int), Candidate>,
-  id: Str,
-  start: Int,
-) -> List<Candidate> {
+spec fn feed_from(served: Positions, id: Str, start: Int) -> List<Candidate> {
   opaque
 
   decreases max_feed_size - start
