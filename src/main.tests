@@ -383,3 +383,17 @@ test "an open session needs no more memory to be read, committed or closed" (ste
     expect send("a", json.object().put("op", "close").put("session", session).finish()) == ok
   })
 }
+
+test "a viewer's 101st session closes their oldest, even after the clock is set back" {
+  with_server(() => {
+    put_all("a1")
+    oldest = open()
+    for _ in 1..99 { _ = open() }
+
+    move_clock(-1h)
+    in_use = open()
+    _ = open()
+    expect send("a", page_request(in_use, 0, 1)).starts_with(`{"reply":"page"`)
+    expect is_error(send("a", page_request(oldest, 0, 1)), "unknown_session")
+  })
+}
