@@ -160,6 +160,10 @@ fn State.seen_among(self, viewer: Name, rankings: [Ranking]) -> Set<Name> {
   seen
 }
 
+spec fn State.is_session_of(self, viewer: Name, id: Str) -> Bool {
+  @sessions.row(id) is some(session) and session.viewer == viewer
+}
+
 // Returns their ids, oldest first.
 fn State.sessions_of(self, viewer: Name) -> List<Text> {
   claim every id in result {
@@ -191,6 +195,16 @@ pub fn State.open(edit self, id: Str, viewer: Name, sources: Sources, rules: Rul
   claim every other: Text {
     if (old @sessions).row(other) is some(theirs) and theirs.viewer != viewer {
       identical(@sessions.row(other), some(theirs))
+    }
+  }
+
+  // A viewer never loses a session while they have an older one. Ids sort in the order that they
+  // were made, whatever the clock does.
+  claim every lost: Text {
+    every other: Text {
+      if (old self).is_session_of(viewer, lost) and (old self).is_session_of(viewer, other) {
+        @is_session_of(viewer, lost) or lost <= other
+      }
     }
   }
 
