@@ -18,12 +18,12 @@ data RankedList { videos: Ranking }
 
 data Session { viewer: Name, expires: Moment, hidden: Set<Name> = Set() }
 
-data SessionIndexes { expiry: store.Due, by_viewer: store.Index<(Name, Moment)> }
+data SessionIndexes { expiry: store.Due, by_viewer: store.Index<Name> }
 
 SessionIndexes is store.Indexes<Text, Session> {
   fn add_keys(edit self, _id: Text, session: Session) {
     @expiry.add(session.expires)
-    @by_viewer.add((session.viewer, session.expires))
+    @by_viewer.add(session.viewer)
   }
 }
 
@@ -166,13 +166,13 @@ spec fn State.is_session_of(self, viewer: Name, id: Str) -> Bool {
 
 // Returns their ids, oldest first.
 fn State.sessions_of(self, viewer: Name) -> List<Text> {
-  claim every id in result {
-    @sessions.row(id) is some(session) and session.viewer == viewer
-  }
+  claim every id: Text { result.has(id) == @is_session_of(viewer, id) }
+  claim every id in result { result[0] <= id }
 
-  @sessions.all_by(it => it.by_viewer).under(viewer).keys()
+  @sessions.all_with_key(it => it.by_viewer, viewer).keys()
 }
 
+// `id` comes from `tx.new_id()`.
 pub fn State.open(edit self, id: Str, viewer: Name, sources: Sources, rules: Rules, now: Moment)
     fails Problem {
   claim identical(@lists, old @lists) and identical(@seen, old @seen)

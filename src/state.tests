@@ -9,8 +9,8 @@ fn with_session(videos: Str) -> State {
   state
 }
 
-fn State.open_on_all(edit self, id: Str, viewer: Name, now: Moment = Moment.epoch()) {
-  @open(id, viewer, [Source { list: "all", share: 1 }], [], now)
+fn State.open_on_all(edit self, id: Str, viewer: Name) {
+  @open(id, viewer, [Source { list: "all", share: 1 }], [], Moment.epoch())
 }
 
 pub fn row_counts(state: State) -> List<Size> {
@@ -108,7 +108,7 @@ test "the store refuses a position that has no session" {
 test "the store accepts a hide, a close, and an open that closes the viewer's oldest session" {
   var before = with_session("a1 b1")
   expect before.ids("s", 0, 1) == "a1"
-  for n in 1..100 { before.open_on_all("{n}", "ann", Moment.from_seconds(n)) }
+  for n in 1..100 { before.open_on_all("s{n.zero_pad(3)}", "ann") }
 
   expect before.refusal_of(state => state.hide("s", "a")) is none
   expect before.refusal_of(state => state.close("s")) is none
@@ -212,9 +212,9 @@ test "closing a session removes its rows, and keeps its commits and the other se
 test "a viewer's 101st session closes their oldest, and nobody else's" {
   var state = with_session("a1")
   state.open_on_all("bo's", "bo")
-  for n in 1..100 { state.open_on_all("{n}", "ann", Moment.from_seconds(n)) }
+  for n in 1..100 { state.open_on_all("s{n.zero_pad(3)}", "ann") }
 
   expect state.sessions.has("s")
-  state.open_on_all("100", "ann", Moment.from_seconds(100))
+  state.open_on_all("s100", "ann")
   expect not state.sessions.has("s") and state.sessions.size() == 101
 }
