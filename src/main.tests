@@ -397,3 +397,11 @@ test "a viewer's 101st session closes their oldest, even after the clock is set 
     expect is_error(send("a", page_request(oldest, 0, 1)), "unknown_session")
   })
 }
+
+test "a reply doesn't wait for the requests that were sent after it" {
+  with_server(() => {
+    set_disk_fault(:slow(2s))
+    requests = List.filled_by(10, n => put_news.replace("news", "list{n}") + "\n").join("")
+    expect write_bytes("a", requests, 5s).bytes().utf8_lossy() == "{ok}\n"
+  })
+}
