@@ -33,6 +33,7 @@ pub fn handle_connection(edit connection: listener.Connection, tokens: config.To
 
   connection.send(Reply.ok.line())
   loop {
+    connection.flush()      // The next request may be here already, and may take a while.
     connection.mark_idle()  // A shutdown doesn't wait for a connection that is between requests.
     line = connection.read_line(max_line_size)
     reply = respond(protocol.parse(line)) catch problem { Reply.error(problem) }
