@@ -108,6 +108,9 @@ test "a bad request is refused, and the connection stays open" {
       `{"op":"put_list","list":"news"}`,
       `{"op":"put_list","list":"","videos":[]}`,
       `{"op":"put_list","list":"news","videos":[],"extra":1}`,
+      `{"op":"put_list","list":"news","list":"more","videos":[]}`,
+      `{"op":"put_list","list":"news","videos":[{"id":"a1","id":"a2","creator":"a"}]}`,
+      "[".repeat(200) + "]".repeat(200),
       `{"op":"open","viewer":"ann","sources":[]}`,
       `{"op":"open","viewer":"ann","sources":[{"list":"news","share":0}]}`,
       `{"op":"page","session":"s","cursor":-1,"size":1}`,
