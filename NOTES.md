@@ -37,4 +37,4 @@
   those are left, the feed is exhausted.
 - A commit is refused whole if it names a video that its session hasn't served. It doesn't affect
   sessions that are already open.
-- Names are compared byte for byte, and a request with an unknown field is refused.
+- Names are compared byte for byte, and a request with an unknown or repeated field is refused.

@@ -5,7 +5,7 @@ pub type Code =
   | denied           // The first line isn't a sign_in with a valid token.
   | not_json         // The line isn't JSON.
   | too_long         // The line is over the size limit.
-  | bad_request      // A field is missing, unknown or out of range.
+  | bad_request      // A field is missing, unknown, repeated or out of range.
   | unknown_list     // No list has that name.
   | unknown_session  // The session never existed, was closed or has expired.
   | bad_cursor       // The cursor is past what the session has served.

@@ -42,7 +42,8 @@ pub data Opened { session: Text }
 // An unknown field is refused, so that a misspelled one can't silently take its default.
 pub fn parse(line: [u8]) -> Request fails Problem {
   json.decode_strict<Request>(line) catch e {
-    _ = json.parse(line) catch _ { fail Problem { code: :not_json, message: "{e}" } }
+    any_json = json.Options { allow_duplicates: true, keep_deeper_raw: true }
+    _ = json.parse_with(line, any_json) catch _ { fail Problem { code: :not_json, message: "{e}" } }
     fail Problem { code: :bad_request, message: "{e}" }
   }
 }
