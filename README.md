@@ -102,6 +102,7 @@ three are true of an empty store, and every change keeps them true, but nothing 
 that's already on disk.
 
 **Of each operation on that data,** if the server has room for it and can save it:
+- A list is what was last put under its name, until it's removed. No other request changes it.
 - `open` succeeds exactly if its lists exist. It pins their videos in rank order, less those that
   its own viewer has committed and no others, each with its id's first description. It never closes
   another viewer's session.
@@ -124,7 +125,7 @@ that's already on disk.
 - With the same creators hidden, a page is the same whatever pages and rewinds came before it.
 
 **The rest is only tested.** That includes reading a request, passing its fields to the right
-operation and writing the reply. It also includes saving and removing lists, sign-in, that expiry
-runs on time, when a viewer has too many sessions and which one is closed, clients that race,
-crashes, disk faults and the largest requests. As a check on the claims' own wording, generated
-sessions of several viewers are compared with a slow model.
+operation and writing the reply. It also includes sign-in, that expiry runs on time, when a viewer
+has too many sessions and which one is closed, clients that race, crashes, disk faults, low memory
+and the largest requests. As a check on the claims' own wording, generated sessions of several
+viewers are compared with a slow model.

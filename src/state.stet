@@ -105,6 +105,8 @@ pub State is saved_state.Stored {
   }
 }
 
+pub spec fn State.list_named(self, name: Name) -> Ranking? { @lists.row(name)?.videos }
+
 pub fn State.put_list(edit self, name: Name, take videos: Ranking) {
   @lists.put(name, RankedList { videos })
 }
@@ -391,7 +393,7 @@ pub fn State.close(edit self, id: Str) {
   }
 
   claim @served.count_in(:under(id)) == 0
-  claim identical(@seen, old @seen)
+  claim identical(@lists, old @lists) and identical(@seen, old @seen)
   claim if (old self).is_valid() { @is_valid() }
 
   @sessions.remove(id)

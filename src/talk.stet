@@ -87,6 +87,15 @@ fn run(edit state: State, edit tx: Tx, request: Request) -> Reply fails Problem 
     }
   }
 
+  // A list is what was last put under its name, until it's removed.
+  claim every name: Name {
+    state.list_named(name) == match request {
+      :put_list(put) if put.list == name => some(put.videos)
+      :remove_list(remove) if remove.list == name => none
+      else => (old state).list_named(name)
+    }
+  }
+
   match request {
     :put_list(put) => state.put_list(put.list, put.videos)
     :remove_list(remove) => state.remove_list(remove.list)
