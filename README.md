@@ -105,7 +105,9 @@ that's already on disk.
 - A list is what was last put under its name, until it's removed. No other request changes it.
 - `open` succeeds exactly if its lists exist. It pins their videos in rank order, less those that
   its own viewer has committed and no others, each with its id's first description. It never closes
-  another viewer's session.
+  another viewer's session. It closes one of its own viewer's only if they have 100, and then the
+  one with the lowest id, which the store makes the oldest.
+- No request ends a session but that `open` and its own `close`, and only `page` fills positions.
 - `page` succeeds exactly if the session exists and the cursor isn't past what it has served. Each
   item has that position's saved video and list, and names exactly the rules that it breaks. If its
   creator is hidden, it has none of those. No position past the page is filled.
@@ -125,7 +127,7 @@ that's already on disk.
 - With the same creators hidden, a page is the same whatever pages and rewinds came before it.
 
 **The rest is only tested.** That includes reading a request, passing its fields to the right
-operation and writing the reply. It also includes sign-in, that expiry runs on time, when a viewer
-has too many sessions and which one is closed, clients that race, crashes, disk faults, low memory
-and the largest requests. As a check on the claims' own wording, generated sessions of several
-viewers are compared with a slow model.
+operation and writing the reply. It also includes sign-in, that expiry runs on time and ends only the
+sessions that are due, that `close` and a 101st `open` do end one, clients that race, crashes, disk
+faults, low memory and the largest requests. As a check on the claims' own wording, generated
+sessions of several viewers are compared with a slow model.

@@ -127,6 +127,10 @@ pub spec fn State.has_seen(self, viewer: Name, video: Name) -> Bool {
   @seen.row((viewer, video)) is not none
 }
 
+pub spec fn State.has_position(self, id: Str, position: Int) -> Bool {
+  @served.row((id, position)) is not none
+}
+
 // The videos of these sources' saved lists, less those that this viewer has committed.
 spec fn State.unseen_by(self, viewer: Name, sources: Sources) -> List<Candidate> {
   plan.listed(sources.map(source => @lists.row(source.list)?.videos else []))
@@ -162,14 +166,19 @@ fn State.seen_among(self, viewer: Name, rankings: [Ranking]) -> Set<Name> {
   seen
 }
 
-spec fn State.is_session_of(self, viewer: Name, id: Str) -> Bool {
+pub spec fn State.is_session_of(self, viewer: Name, id: Str) -> Bool {
   @sessions.row(id) is some(session) and session.viewer == viewer
+}
+
+spec fn State.session_count(self, viewer: Name) -> Int {
+  @sessions.rows_with(it => it.by_viewer, viewer).size()
 }
 
 // Returns their ids, oldest first.
 fn State.sessions_of(self, viewer: Name) -> List<Text> {
   claim every id: Text { result.has(id) == @is_session_of(viewer, id) }
   claim every id in result { result[0] <= id }
+  claim result.size == @session_count(viewer)
 
   @sessions.all_with_key(it => it.by_viewer, viewer).keys()
 }
@@ -208,6 +217,17 @@ pub fn State.open(edit self, id: Str, viewer: Name, sources: Sources, rules: Rul
         @is_session_of(viewer, lost) or lost <= other
       }
     }
+  }
+
+  // Nor do they lose one before their 101st.
+  claim every own: Text {
+    if (old self).is_session_of(viewer, own) and not @is_session_of(viewer, own) {
+      (old self).session_count(viewer) >= 100
+    }
+  }
+
+  claim every key: (Text, Int) {
+    @served.row(key) is none or @served.row(key) == (old @served).row(key)
   }
 
   claim if succeeds and (old self).is_valid() { @is_valid() }

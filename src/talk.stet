@@ -96,6 +96,25 @@ fn run(edit state: State, edit tx: Tx, request: Request) -> Reply fails Problem 
     }
   }
 
+  // No request ends a session but its own close, or an open for its viewer.
+  claim every viewer: Name {
+    every id: Text {
+      if (old state).is_session_of(viewer, id) and not state.is_session_of(viewer, id) {
+        (request is :close(close) and close.session == id)
+          or (request is :open(open) and open.viewer == viewer)
+      }
+    }
+  }
+
+  // Only a page fills positions, so none gets around the blend's rules or misses a hide.
+  claim every id: Text {
+    every position: Int {
+      if state.has_position(id, position) and not (old state).has_position(id, position) {
+        request is :page(get) and get.session == id
+      }
+    }
+  }
+
   match request {
     :put_list(put) => state.put_list(put.list, put.videos)
     :remove_list(remove) => state.remove_list(remove.list)
