@@ -8,7 +8,18 @@
   show two videos closer together than a rule allows.
 - **How is the feed endless, if its lists are pinned?** A session ends when its lists run out. The
   client goes on by committing what it showed and opening another. Spacing and episode order start
-  afresh there.
+  afresh there. So a feed that was blocked before a2 can go straight from a1 to a2, and a viewer who
+  committed only episode 2 gets episode 1 next. The alternative is to carry the last window, and
+  each series' latest episode, into the next session.
+- **Should a hidden creator's episode hold back the rest of its series?** It does, so that nobody is
+  skipped past it, even if another creator's episode with that number was served. If only those are
+  left, the feed is exhausted. The alternative is to skip it, like one that's missing.
+- **Should a commit ever be forgotten?** None is, so the disk keeps growing, a viewer who has seen
+  every list gets an empty feed, and no request erases a viewer. The alternative is a time limit, or
+  a request to forget.
+- **May one client slow down the rest?** Every token is trusted, so there are no quotas. Thirty of
+  the slowest pages at once keep everyone waiting for 15 s or more, and one token can take all the
+  room for sessions. The alternative is a quota for each token, or lower limits.
 
 ## What must always hold
 1. No video appears twice in a session.
@@ -33,8 +44,7 @@
 - A topic rule doesn't count a video that has no topic, though that video takes up a position.
 - An episode doesn't wait for one that's missing from the session's lists, was committed before the
   session opened, or has the same number.
-- An episode whose creator was hidden before it was served still holds back the later ones. If only
-  those are left, the feed is exhausted.
 - A commit is refused whole if it names a video that its session hasn't served. It doesn't affect
   sessions that are already open.
+- An expired session still answers until its removal is saved, which a full disk can put off.
 - Names are compared byte for byte, and a request with an unknown or repeated field is refused.

@@ -81,8 +81,8 @@ when it's done. What it has served is on disk. When memory or the disk is full, 
 data there gets `try_later`. As memory runs short, new lists and sessions are refused first, so that
 open sessions can go on. Of their requests, only a hide adds to what's kept in memory.
 
-Requests run one at a time. The slowest that we found takes half a second: a page of 100, from
-16,000 videos that each break 8 optional rules.
+Requests run one at a time, so every client waits behind a slow one. The slowest that we found takes
+about 0.8 s: a page of 100, from 16,000 videos that each break 8 optional rules.
 
 ## What's proved
 
