@@ -222,6 +222,28 @@ test "a hide that races with a page comes wholly before or after it" {
   })
 }
 
+const gap = `{"name":"gap","per":"creator","max":1,"window":2}`
+
+test "a blocked feed goes on after a hide and a restart" {
+  with_server(() => {
+    put_all("b0 b1/s1 a2/s2")
+    session = open(gap)
+    blocked = send("a", page_request(session, 0, 10))
+    expect ids_in(blocked) == "b0"
+    expect blocked.ends_with(`"next":1,"end":{"reason":"blocked","rules":["gap"]}}`)
+    expect send("a", hide_request(session, "b")) == ok
+
+    kill()
+    start([])
+    sign_in("b")
+    rest = `{"position":1,"video":{"id":"a2","creator":"a","episode":{"series":"s","number":2}},`
+      + `"list":"all"}],"next":2,"end":{"reason":"exhausted"}}`
+    expect send("b", page_request(session, 1, 10)) == `{"reply":"page","items":[` + rest
+    expect send("b", page_request(session, 0, 10))
+      == `{"reply":"page","items":[{"position":0,"hidden":true},` + rest
+  })
+}
+
 fn commit_request(session: Str, videos: [Text]) -> Text {
   json.object().put("op", "commit").put("session", session).put("videos", videos).finish()
 }

@@ -1,16 +1,18 @@
+import ./fairness { Blocked, Ending }
 import ./plan { Source }
 import ./samples
+import ./spacing { Rule }
 
 // Has a list "all", and a session "s" on it for the viewer "ann".
-fn with_session(videos: Str) -> State {
+fn with_session(videos: Str, rules: Rules = []) -> State {
   var state = State {}
   state.put_list("all", samples.ranking(videos))
-  state.open_on_all("s", "ann")
+  state.open_on_all("s", "ann", rules)
   state
 }
 
-fn State.open_on_all(edit self, id: Str, viewer: Name) {
-  @open(id, viewer, [Source { list: "all", share: 1 }], [], Moment.epoch())
+fn State.open_on_all(edit self, id: Str, viewer: Name, rules: Rules = []) {
+  @open(id, viewer, [Source { list: "all", share: 1 }], rules, Moment.epoch())
 }
 
 pub fn row_counts(state: State) -> List<Size> {
@@ -18,8 +20,10 @@ pub fn row_counts(state: State) -> List<Size> {
 }
 
 // A hidden position is "-".
+fn ids_in(page: Page) -> Text { page.items.map(item => item.video?.id else "-").join(" ") }
+
 fn State.ids(edit self, id: Str, cursor: Size, size: PageSize) -> Text {
-  @page(id, cursor, size).items.map(item => item.video?.id else "-").join(" ")
+  ids_in(@page(id, cursor, size))
 }
 
 test "a cursor can go back to any served position, and not beyond them" {
@@ -148,11 +152,59 @@ test "a hide is for one session" {
   expect state.hide("u", "a") fails Problem { code: :unknown_session, .. }
 }
 
-test "hiding an episode's creator doesn't skip ahead to the later episodes" {
+// Asks the session "s" for a page of 10, and returns its ids, its next cursor and its end.
+fn State.read_from(edit self, cursor: Size) -> (Text, Size, Ending?) {
+  page = @page("s", cursor, 10)
+  (ids_in(page), page.next, page.end)
+}
+
+test "a hidden creator's episode doesn't hold back the later ones" {
   var state = with_session("a1/s1 b2/s2 c1")
   state.hide("s", "a")
-  expect state.ids("s", 0, 9) == "c1"
-  expect state.page("s", 1, 1).end == :exhausted
+  expect state.ids("s", 0, 9) == "b2 c1"
+  expect state.page("s", 2, 1).end == :exhausted
+}
+
+test "a series goes on when the creator of a copy of its served episode is hidden" {
+  var state = with_session("a1/s1 b1/s1 a2/s2 a3/s3")
+  expect state.ids("s", 0, 1) == "a1"
+  state.hide("s", "b")
+  expect state.read_from(1) == ("a2 a3", 3, :exhausted)
+}
+
+test "the episodes on both sides of a hidden one stay in order" {
+  var state = with_session("a4/s4 c3/s3 b2/s2 a1/s1")
+  state.hide("s", "b")
+  expect state.read_from(0) == ("a1 c3 a4", 3, :exhausted)
+}
+
+const gap = Rule { name: "gap", per: :creator, max: 1, window: 2 }
+
+test "a required rule still holds back an episode that a hide frees, and is named" {
+  var state = with_session("a1/s1 b2/s2 a3/s3", [gap])
+  state.hide("s", "b")
+  expect state.read_from(0) == ("a1", 1, :blocked(Blocked { rules: ["gap"] }))
+}
+
+test "an optional rule is relaxed for an episode that a hide frees" {
+  var state = with_session("a1/s1 b2/s2 a3/s3", [samples.optional(gap)])
+  state.hide("s", "b")
+  page = state.page("s", 0, 10)
+  expect ids_in(page) == "a1 a3" and page.next == 2 and page.end == :exhausted
+  expect page.items[0].relaxed.is_empty() and page.items[1].relaxed == ["gap"]
+}
+
+test "an episode that a hide frees keeps its rank, and moves no served video" {
+  var state = with_session("a2/s2 c0 c9 b1/s1")
+  expect state.ids("s", 0, 1) == "c0"
+  state.hide("s", "b")
+  expect state.read_from(0) == ("c0 a2 c9", 3, :exhausted)
+}
+
+test "an episode still waits for every earlier copy whose creator isn't hidden" {
+  var state = with_session("a1/s1 a2/s2 b1/s1 c0")
+  state.hide("s", "c")
+  expect state.read_from(0) == ("a1 b1 a2", 3, :exhausted)
 }
 
 test "a viewer's later sessions skip what was committed, and not what was only served" {
