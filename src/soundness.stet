@@ -1,6 +1,6 @@
 // What must never be wrong with a feed, stated of the whole feed and not of how it was chosen.
 import ./plan { Candidate, Plan }
-import ./pool { is_earlier_episode }
+import ./pool
 import ./spacing { Rule }
 import ./video { Name }
 
@@ -20,21 +20,9 @@ spec fn obeys(rule: Rule, feed: [Candidate]) -> Bool {
   }
 }
 
-// Each episode comes after all of the earlier ones in the session's lists.
-spec fn has_episodes_in_order(plan: Plan, feed: [Candidate]) -> Bool {
-  every at in 0..feed.size {
-    every other in plan.candidates {
-      if is_earlier_episode(other.video, feed[at].video) {
-        pool.is_placed(feed[..at], other.video.id)
-      }
-    }
-  }
-}
-
 pub spec fn is_sound(plan: Plan, feed: [Candidate]) -> Bool {
   (every entry in feed { plan.candidates.has(entry) })
     and has_no_repeats(feed)
-    and has_episodes_in_order(plan, feed)
     and every rule in plan.rules { rule.optional or obeys(rule, feed) }
 }
 

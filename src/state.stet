@@ -6,6 +6,7 @@ import server/saved_state
 import server/store
 import ./pages { Page, PageSize }
 import ./plan { Candidate, Plan, Sources }
+import ./pool { is_earlier_episode }
 import ./problem { Problem }
 import ./soundness { is_sound }
 import ./spacing { Rules }
@@ -101,6 +102,7 @@ pub State is saved_state.Stored {
 
     if not tx.skips_proof {
       proved require if before.is_valid() { after.is_valid() }
+      proved require if before.is_valid() { after.adds_episodes_in_order(before) }
     }
   }
 }
@@ -288,6 +290,7 @@ pub fn State.page(edit self, id: Str, cursor: Size, size: PageSize) -> Page fail
   }
 
   claim if (old self).is_valid() { @is_valid() }
+  claim if (old self).is_valid() { @adds_episodes_in_order(old self) }
   claim if (old self).is_valid() {
     succeeds == (@sessions.row(id) is not none and cursor <= (old self).feed_of(id).size)
   }

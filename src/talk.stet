@@ -115,6 +115,15 @@ fn run(edit state: State, edit tx: Tx, request: Request) -> Reply fails Problem 
     }
   }
 
+  // A creator is hidden only if the client asked, so nothing else lets an episode be skipped.
+  claim every id: Text {
+    every creator: Name {
+      if state.is_hidden(id, creator) and not (old state).is_hidden(id, creator) {
+        request is :hide(hide) and hide.session == id and hide.creator == creator
+      }
+    }
+  }
+
   match request {
     :put_list(put) => state.put_list(put.list, put.videos)
     :remove_list(remove) => state.remove_list(remove.list)

@@ -59,3 +59,31 @@ proof fn stays_valid(before: State, after: State, id: Str) {
     feed_is_known(after, other, before.feed_of(other), 0)
   }
 }
+
+pub spec fn State.is_hidden(self, id: Str, creator: Name) -> Bool {
+  @sessions.row(id) is some(session) and session.hidden.has(creator)
+}
+
+spec fn State.is_served_before(self, id: Str, position: Int, video: Str) -> Bool {
+  any at in 0..position {
+    @served.row((id, at)) is some(entry) and entry.video.id == video
+  }
+}
+
+// Each episode that a change adds comes after all of the earlier ones that its session pinned,
+// apart from those whose creator was already hidden. This is about a change, and not a feed, so
+// that a later hide can't excuse an episode that came too soon.
+spec fn State.adds_episodes_in_order(self, before: State) -> Bool {
+  every id: Text {
+    every position: Int {
+      if @served.row((id, position)) is some(entry) and not before.has_position(id, position) {
+        @plans.row(id) is some(pinned) and every other in pinned.candidates {
+          if is_earlier_episode(other.video, entry.video) {
+            @is_served_before(id, position, other.video.id)
+              or before.is_hidden(id, other.video.creator)
+          }
+        }
+      }
+    }
+  }
+}
