@@ -21,10 +21,16 @@ type Model {
   feed: List<Listed> = [],
 }
 
+// Their videos count as missing from the lists from now on.
+fn Model.hide(edit self, creator: Name) {
+  @hidden.push(creator)
+  @listed.retain(entry => entry.video.creator != creator)
+}
+
 fn Model.is_placed(self, video: Video) -> Bool { @feed.any(entry => entry.video.id == video.id) }
 
 fn Model.is_waiting(self, video: Video) -> Bool {
-  if @is_placed(video) or @hidden.has(video.creator) { return false }
+  if @is_placed(video) { return false }
   not @listed.any(other => is_earlier_episode(other.video, video) and not @is_placed(other.video))
 }
 
@@ -237,7 +243,7 @@ fn use_session(edit state: State, edit service: Service, session: Size, scale: S
     0 => {
       creator = scale.random_group()
       state.hide(id, creator)
-      service.sessions[session].hidden.push(creator)
+      service.sessions[session].hide(creator)
     }
     1 | 2 => {
       var shown = served.filter(_ => Sim.below(3) == 0)

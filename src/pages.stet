@@ -3,6 +3,7 @@ import json { Json }
 import ./blend
 import ./fairness { Ending, is_blended, is_fair_ending }
 import ./plan { Candidate, Plan }
+import ./pool
 import ./soundness { is_sound }
 import ./spacing
 import ./video { Name, Video }
@@ -92,6 +93,13 @@ pub fn serve(
   require cursor <= feed.size
   claim if is_sound(plan, old feed) { is_sound(plan, feed) }
   claim result.is_served_from(plan, hidden, old feed, feed, cursor, size)
+
+  // Whatever makes videos wait, a viewer loses only those whose creator they hid.
+  claim if result.end is some(:exhausted) {
+    every candidate in plan.candidates {
+      pool.is_placed(feed, candidate.video.id) or hidden.has(candidate.video.creator)
+    }
+  }
 
   end = blend.extend(plan, hidden, edit feed, cursor + size)
   next = min(cursor + size, feed.size)

@@ -22,6 +22,18 @@ pub spec fn is_ready(
   }
 }
 
+// A hide lets the other creators' videos come just as they would if its videos weren't listed.
+pub proof fn hidden_is_missing(
+  candidates: [Candidate],
+  hidden: Set<Name>,
+  feed: [Candidate],
+  video: Video,
+) {
+  require not hidden.has(video.creator)
+  claim is_ready(candidates, hidden, feed, video)
+    == is_ready(candidates.filter(each => not hidden.has(each.video.creator)), Set(), feed, video)
+}
+
 pub type Pool {
   hidden: read Set<Name>,  // creators
   placed: Set<Str>,        // the ids of the videos in the feed
