@@ -11,9 +11,6 @@
   afresh there. So a feed that was blocked before a2 can go straight from a1 to a2, and a viewer who
   committed only episode 2 gets episode 1 next. The alternative is to carry the last window, and
   each series' latest episode, into the next session.
-- **Should a hidden creator's episode hold back the rest of its series?** It does, so that nobody is
-  skipped past it, even if another creator's episode with that number was served. If only those are
-  left, the feed is exhausted. The alternative is to skip it, like one that's missing.
 - **Should a commit ever be forgotten?** None is, so the disk keeps growing, a viewer who has seen
   every list gets an empty feed, and no request erases a viewer. The alternative is a time limit, or
   a request to forget.
@@ -27,12 +24,16 @@
    same videos in the same positions.
 3. A creator or a topic never comes up more often than a required rule allows, on one page or across
    several. An optional rule is relaxed only when nothing else fits, and I'm told.
-4. I never get an episode ahead of an earlier one that's in my session.
+4. I never get an episode ahead of an earlier one that's in my session, unless I had already hidden
+   the earlier one's creator.
 5. The feed doesn't end while a video still fits, and it says why it ended.
 6. Once I've hidden a creator, that session never sends me their videos again.
 7. What I've committed is left out of my later sessions, even after a crash, and nothing else is.
 8. Of the videos that fit, I get the best ranked one from the list that's furthest behind its share.
 9. A session keeps the lists that it pinned, and when it ends, only its commits are kept.
+10. Once I've hidden a creator, no video waits for an episode of theirs. My feed is `exhausted` only
+    when it has served every pinned video whose creator I haven't hidden.
+11. A hide never moves or replaces a video that was already served.
 
 ## Other rules that a user would notice
 - A list's next video is due at (videos taken + 1/2) / share, and a tie goes to the source that's

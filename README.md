@@ -58,7 +58,7 @@ unless the table gives another.
 - **An item** has `relaxed`, with the rules' names, if it breaks any. If its creator has since been
   hidden, it's just `{"position":7,"hidden":true}`.
 - **The end** has the `reason` `exhausted`, or `blocked` with the required `rules` in the way. To go
-  on, commit and open another session.
+  on, commit and open another session. A feed that had ended may also go on after a hide.
 - **An error** is `{"reply":"error","code":…,"message":…}`, and src/problem.stet explains each code.
   The connection is closed after a failed sign-in, `not_json` or `too_long`, and after five idle
   minutes. Any request is safe to repeat, though a repeated `open` makes a second session.
@@ -66,6 +66,11 @@ unless the table gives another.
 Each position goes to the list that's furthest behind its share, among those with a video that
 fits, and that list gives its best one. The videos that it passes over keep their rank. If nothing
 fits, optional rules give way, the last listed first. If that isn't enough, the feed ends.
+
+An episode waits for every earlier one of its series that the session pinned and whose creator isn't
+hidden. From the moment that a creator is hidden, their unserved episodes count as missing from the
+session's lists. An episode that this frees keeps its rank, and competes for the next unfilled
+position as usual. Positions that were already served stay as they are.
 
 A token may act for any viewer, and the connection isn't encrypted, so the server is for a video
 service's own programs, on a private network.
@@ -92,7 +97,8 @@ the store's word for what its tables do.
 **Of the saved data, for every request and for expiry:**
 - A session's feed has only videos that it pinned, and none twice.
 - No window of it, wherever it falls, has more of a creator or topic than a required rule allows.
-- An episode comes after every earlier one of its series that the session pinned.
+- An episode comes after every earlier one of its series that the session pinned, apart from those
+  whose creator was already hidden when its position was filled.
 - While a session lasts, its viewer, its expiry, what it pinned and its served positions don't
   change, and it never loses a hide.
 - A session that ends leaves nothing behind but its commits, and a commit is never forgotten.
@@ -111,11 +117,12 @@ that's already on disk.
 - `page` succeeds exactly if the session exists and the cursor isn't past what it has served. Each
   item has that position's saved video and list, and names exactly the rules that it breaks. If its
   creator is hidden, it has none of those. No position past the page is filled.
-- `hide` hides that creator's videos in that session, and no others.
+- `hide` hides that creator's videos in that session, and no others. No other request hides any.
 - `commit` succeeds exactly if the session exists and has served every video named. It then records
   just those, for that session's viewer. No other request records any.
 
 **Of each position that `page` fills:**
+- No video waits for a hidden creator's episode, any more than if it weren't listed.
 - An optional rule is broken only if no video that could come next keeps every rule. A rule is kept
   ahead of all those listed after it.
 - Among the videos that do equally well by the rules, it goes to the source that's due soonest by
@@ -124,6 +131,7 @@ that's already on disk.
   never behind another by more than rounding explains, which is half a video each.
 - The feed ends only if no video could come next. It's called `blocked` exactly when some video is
   held back by required rules alone, and then it names just the required rules that hold one back.
+- It's called `exhausted` only if it has served every pinned video whose creator isn't hidden.
 - With the same creators hidden, a page is the same whatever pages and rewinds came before it.
 
 **The rest is only tested.** That includes reading a request, passing its fields to the right

@@ -102,6 +102,14 @@ pub fn serve(
   }
 
   end = blend.extend(plan, hidden, edit feed, cursor + size)
+  prove every candidate in plan.candidates {
+    if not pool.is_placed(feed, candidate.video.id) and not hidden.has(candidate.video.creator) {
+      end is not some(:exhausted)
+    }
+  } by {
+    pool.something_is_ready(plan.candidates, hidden, feed, candidate)
+  }
+
   next = min(cursor + size, feed.size)
   items = List.filled_by(next - cursor, i => item_at(plan, hidden, feed, cursor + i))
   Page { items, next, end }

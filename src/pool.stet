@@ -10,7 +10,8 @@ pub spec fn is_earlier_episode(a: Video, b: Video) -> Bool {
   a.episode is some(x) and b.episode is some(y) and x.series == y.series and x.number < y.number
 }
 
-// A video is ready if it's new, its creator isn't hidden, and its earlier episodes are all placed.
+// A video is ready if it's new, its creator isn't hidden, and each of its earlier episodes is
+// placed or is by a hidden creator.
 pub spec fn is_ready(
   candidates: [Candidate],
   hidden: Set<Name>,
@@ -18,7 +19,9 @@ pub spec fn is_ready(
   video: Video,
 ) -> Bool {
   not is_placed(feed, video.id) and not hidden.has(video.creator) and every other in candidates {
-    if is_earlier_episode(other.video, video) { is_placed(feed, other.video.id) }
+    if is_earlier_episode(other.video, video) {
+      is_placed(feed, other.video.id) or hidden.has(other.video.creator)
+    }
   }
 }
 
@@ -34,13 +37,33 @@ pub proof fn hidden_is_missing(
     == is_ready(candidates.filter(each => not hidden.has(each.video.creator)), Set(), feed, video)
 }
 
+// A video that's left is ready, or waits for an earlier episode that's left too, and so on down.
+pub proof fn something_is_ready(
+  candidates: [Candidate],
+  hidden: Set<Name>,
+  feed: [Candidate],
+  left: Candidate,
+) {
+  require candidates.has(left)
+  require not is_placed(feed, left.video.id), not hidden.has(left.video.creator)
+  claim any other in candidates { is_ready(candidates, hidden, feed, other.video) }
+  decreases left.video.episode?.number else 0
+
+  awaited = candidates.first_where(other => {
+    is_earlier_episode(other.video, left.video)
+      and not is_placed(feed, other.video.id)
+      and not hidden.has(other.video.creator)
+  })
+
+  if awaited is some(earlier) { something_is_ready(candidates, hidden, feed, earlier) }
+}
+
 pub type Pool {
   hidden: read Set<Name>,  // creators
   placed: Set<Str>,        // the ids of the videos in the feed
-  due: Map<Str, Size>,     // for each series, the earliest episode that hasn't been placed
+  due: Map<Str, Size>,     // for each series, the earliest episode that's neither placed nor hidden
 }
 
-// A hidden creator's episode still holds back the later ones, so that nobody is skipped past it.
 pub fn Pool.new(candidates: [Candidate], hidden: Set<Name>, feed: [Candidate]) -> Pool {
   claim every candidate in candidates {
     result.offers(candidate.video) == is_ready(candidates, hidden, feed, candidate.video)
@@ -50,7 +73,9 @@ pub fn Pool.new(candidates: [Candidate], hidden: Set<Name>, feed: [Candidate]) -
   var due = Map<Str, Size>()
   for done, candidate in candidates {
     invariant every other in candidates[..done] {
-      if other.video.episode is some(part) and not placed.has(other.video.id) {
+      if other.video.episode is some(part)
+          and not placed.has(other.video.id)
+          and not hidden.has(other.video.creator) {
         due.get(part.series) is some(earliest) and earliest <= part.number
       }
     }
@@ -61,11 +86,12 @@ pub fn Pool.new(candidates: [Candidate], hidden: Set<Name>, feed: [Candidate]) -
           and part.series == series
           and part.number == earliest
           and not placed.has(other.video.id)
+          and not hidden.has(other.video.creator)
       }
     }
 
     episode = candidate.video.episode else continue
-    if placed.has(candidate.video.id) { continue }
+    if placed.has(candidate.video.id) or hidden.has(candidate.video.creator) { continue }
     if due.get(episode.series) is some(earliest) and earliest <= episode.number { continue }
     due[episode.series] = episode.number
   }
