@@ -1,22 +1,7 @@
 # Notes
 
 ## Open questions about the spec
-- **Does a hide outlast its session?** The spec says that only of a commit, and has no way to undo a
-  hide. So a hide lasts for one session, and a service that wants more repeats it in the next.
-- **What does a rewind show after a hide?** Closing the gaps would move videos and break the
-  spacing, so the hidden creator's positions stay, and come back empty. A client that skips them may
-  show two videos closer together than a rule allows.
-- **How is the feed endless, if its lists are pinned?** A session ends when its lists run out. The
-  client goes on by committing what it showed and opening another. Spacing and episode order start
-  afresh there. So a feed that was blocked before a2 can go straight from a1 to a2, and a viewer who
-  committed only episode 2 gets episode 1 next. The alternative is to carry the last window, and
-  each series' latest episode, into the next session.
-- **Should a commit ever be forgotten?** None is, so the disk keeps growing, a viewer who has seen
-  every list gets an empty feed, and no request erases a viewer. The alternative is a time limit, or
-  a request to forget.
-- **May one client slow down the rest?** Every token is trusted, so there are no quotas. Thirty of
-  the slowest pages at once keep everyone waiting for 15 s or more, and one token can take all the
-  room for sessions. The alternative is a quota for each token, or lower limits.
+None.
 
 ## What must always hold
 1. No video appears twice in a session.
@@ -45,7 +30,15 @@
 - A topic rule doesn't count a video that has no topic, though that video takes up a position.
 - An episode doesn't wait for one that's missing from the session's lists, was committed before the
   session opened, or has the same number.
+- A hide lasts for its session alone, so a service that wants more repeats it in the next.
+- Spacing counts positions, including those that a hide has emptied. A client that skips them may
+  show two videos closer together than a rule allows.
+- Spacing and episode order hold within one session, and a new session starts afresh. So a viewer
+  who committed only episode 2 gets episode 1 next.
+- Commits are kept without a time limit, and no request erases them.
 - A commit is refused whole if it names a video that its session hasn't served. It doesn't affect
   sessions that are already open.
 - An expired session still answers until its removal is saved, which a full disk can put off.
+- Tokens are trusted, so there are no quotas. One client can keep the rest waiting, or take all the
+  room for sessions.
 - Names are compared byte for byte, and a request with an unknown or repeated field is refused.
