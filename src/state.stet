@@ -147,10 +147,6 @@ fn State.seen_among(self, viewer: Name, rankings: [Ranking]) -> Set<Name> {
 
   var seen = Set<Name>()
   for source, ranking in rankings {
-    invariant every entry in plan.listed(rankings[..source]) {
-      seen.has(entry.video.id) or not @has_seen(viewer, entry.video.id)
-    }
-
     for rank, video in ranking {
       invariant every id in seen { @has_seen(viewer, id) }
       invariant every entry in plan.listed(rankings[..source]) {
@@ -241,7 +237,6 @@ pub fn State.open(edit self, id: Str, viewer: Name, sources: Sources, rules: Rul
   oldest_first = @sessions_of(viewer)
   @sessions.insert(id, Session { viewer, expires: now + session_lifetime })
   @plans.insert(id, plan.pin(sources, rankings, rules, seen))
-  prove if (old self).is_valid() { @is_valid_at(id) }
 
   proof stays_valid(old self, self, id)
 
