@@ -1,4 +1,4 @@
-// What's true of the saved data between changes. Nothing here runs in the server.
+// What's true of the saved data, and of each change to it. Nothing here runs in the server.
 part of state
 
 const max_feed_size = 1 << 48  // No list is longer.
