@@ -4,40 +4,57 @@
 None.
 
 ## What must always hold
-1. No video appears twice in a session.
-2. Without new feedback, I get the same feed whatever page sizes I ask for, and a rewind shows the
-   same videos in the same positions.
+1. No video appears twice in a session, however often it's refreshed.
+2. With the same hides and refreshes at the same positions, I get the same feed whatever page sizes
+   I ask for, and a rewind shows the same videos in the same positions.
 3. A creator or a topic never comes up more often than a required rule allows, on one page or across
-   several. An optional rule is relaxed only when nothing else fits, and I'm told.
-4. I never get an episode ahead of an earlier one that's in my session, unless I had already hidden
-   the earlier one's creator.
+   pages and refreshes. An optional rule is relaxed only when nothing else fits, and I'm told.
+4. I never get an episode ahead of an earlier one that my session has pinned at the time, unless I
+   had already hidden the earlier one's creator.
 5. The feed doesn't end while a video still fits, and it says why it ended.
-6. Once I've hidden a creator, that session never sends me their videos again.
-7. What I've committed is left out of my later sessions, even after a crash, and nothing else is.
+6. Once I've hidden a creator, that session never sends me their videos again, even those that only
+   arrive with a refresh.
+7. What I've committed is left out of my later sessions and refreshes, even after a crash. Nothing
+   else is, except that a refresh leaves out what its session has served, and episodes before those.
 8. Of the videos that fit, I get the best ranked one from the list that's furthest behind its share.
-9. A session keeps the lists that it pinned, and when it ends, only its commits are kept.
+   A list isn't owed the turns that it missed before a refresh.
+9. A session keeps the lists that it pinned until it's refreshed, and when it ends, only its commits
+   are kept.
 10. Once I've hidden a creator, no video waits for an episode of theirs. My feed is `exhausted` only
-    when it has served every pinned video whose creator I haven't hidden.
-11. A hide never moves or replaces a video that was already served.
+    when it has served every video now pinned whose creator I haven't hidden.
+11. A hide or a refresh never moves or replaces a video that was already served.
+12. Within a session, a series never goes backwards: I never get an episode numbered lower than one
+    that I was already served.
+13. A refused request changes nothing, and nor does a refresh that's repeated at once.
+14. The memory that a session uses doesn't grow with the number of its refreshes.
 
 ## Other rules that a user would notice
-- A list's next video is due at (videos taken + 1/2) / share, and a tie goes to the source that's
-  named first. A list that had to wait catches up, and one that runs out leaves its share to the rest.
+- A source's count rises by one for each position that it fills, and its next video is due at
+  (count + 1/2) / share. A tie goes to the source that's named first. A list that had to wait catches
+  up, and one that runs out leaves its share to the rest.
+- A refresh takes the greatest due time at which any position was filled, and raises each count,
+  where needed, to the least whole number at which it's due no earlier than that.
 - A video in several lists counts toward the one that supplied it. If they describe it differently,
-  the first description in the first source is used.
+  the first description in the first source is used, also to decide whether a refresh leaves it out
+  as an earlier episode.
+- A served video counts as it was described when it was served, for spacing, for hides and for how
+  far its series has got. It counts even if its creator has since been hidden.
 - A list that's named twice counts as two sources, each with its own share. Rules may share a name.
 - The blend doesn't look ahead, so it may end as blocked where another order would have fitted more.
 - A topic rule doesn't count a video that has no topic, though that video takes up a position.
-- An episode doesn't wait for one that's missing from the session's lists, was committed before the
-  session opened, or has the same number.
+- An episode doesn't wait for one that's missing from the session's lists, was committed before they
+  were pinned, or has the same number.
 - A hide lasts for its session alone, so a service that wants more repeats it in the next.
+- Every name that a session hides counts toward its 16,000, whether or not any video has it.
+- Builds from before `refresh` didn't save a hide of a creator who had no pinned video. In a session
+  that one of them saved, such a hide has to be repeated before a refresh.
 - Spacing counts positions, including those that a hide has emptied. A client that skips them may
   show two videos closer together than a rule allows.
 - Spacing and episode order hold within one session, and a new session starts afresh. So a viewer
   who committed only episode 2 gets episode 1 next.
 - Commits are kept without a time limit, and no request erases them.
 - A commit is refused whole if it names a video that its session hasn't served. It doesn't affect
-  sessions that are already open.
+  a session that's already open until that's refreshed.
 - An expired session still answers until its removal is saved, which a full disk can put off.
 - Tokens are trusted, so there are no quotas. One client can keep the rest waiting, or take all the
   room for sessions.
