@@ -104,7 +104,3 @@ pub fn pin(sources: Sources, rankings: [Ranking], rules: Rules, seen: Set<Name>)
 
   Plan { sources, rules, candidates }
 }
-
-pub fn Plan.has_creator(self, creator: Name) -> Bool {
-  @candidates.any(candidate => candidate.video.creator == creator)
-}

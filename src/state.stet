@@ -14,6 +14,7 @@ import ./video { Name, Ranking }
 
 const session_lifetime = 24h
 const max_sessions_per_viewer = 100
+const max_hidden_creators = 16_000
 
 data RankedList { videos: Ranking }
 
@@ -327,29 +328,31 @@ pub fn State.page(edit self, id: Str, cursor: Size, size: PageSize) -> Page fail
   page
 }
 
+// The creator needn't have a pinned video, since a refresh may bring one.
 pub fn State.hide(edit self, id: Str, creator: Name) fails Problem {
-  claim succeeds == ((old @sessions).row(id) is not none)
+  claim succeeds
+    == ((old @sessions).row(id) is some(was)
+      and (was.hidden.has(creator) or was.hidden.size < 16_000))
+  claim if fails { identical(self, old self) }
   claim @sessions.differs_only_at(old @sessions, id)
 
-  // Of the session's videos, this hides the creator's, and no others.
+  // This hides the creator, and no others.
   claim if succeeds {
-    (old @sessions).row(id) is some(was)
-      and @sessions.row(id) is some(now)
-      and @plans.row(id) is some(pinned)
-      and every candidate in pinned.candidates {
-        now.hidden.has(candidate.video.creator)
-          == (candidate.video.creator == creator or was.hidden.has(candidate.video.creator))
-      }
+    every name: Name {
+      @is_hidden(id, name) == (name == creator or (old self).is_hidden(id, name))
+    }
   }
 
   claim if (old self).is_valid() { @is_valid() }
 
   var session = @session(id)
-  has_videos =
-    @plans.read(id, pinned => pinned.has_creator(creator)) else panic("every session has a plan")
+  if session.hidden.has(creator) { return }
+  if session.hidden.size >= max_hidden_creators {
+    fail Problem { code: :session_full, message: "this session can't hide any more creators" }
+  }
 
-  // Any other name would change nothing, and would let the set grow without limit.
-  if has_videos and session.hidden.add(creator) { @sessions.put(id, session) }
+  session.hidden.add(creator)
+  @sessions.put(id, session)
 }
 
 spec fn State.has_served(self, id: Str, video: Str) -> Bool {

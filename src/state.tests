@@ -141,7 +141,23 @@ test "a hidden creator gets no new positions, and their old ones come back empty
 
   expect state.ids("s", 0, 9) == "- b1 - c1 d1"
   expect state.page("s", 5, 1).end == :exhausted
-  expect state.session("s").hidden == Set.of<Name>(["a"])
+  expect state.session("s").hidden == Set.of<Name>(["a", "nobody"])
+}
+
+test "a session may hide 16,000 creators, and can then only repeat a hide" {
+  var state = with_session("a1 b1 c1")
+  expect state.sessions.update("s", session => {
+    for n in 1..16_000 { session.hidden.add("creator{n}") }
+  })
+
+  state.hide("s", "a")
+  for creator in ["b", "nobody"] {
+    expect state.hide("s", creator) fails Problem { code: :session_full, .. }
+  }
+
+  for creator in ["a", "creator1"] { state.hide("s", creator) }
+
+  expect state.ids("s", 0, 9) == "b1 c1"
 }
 
 test "a hide is for one session" {
