@@ -430,3 +430,124 @@ test "a reply doesn't wait for the requests that were sent after it" {
     expect write_bytes("a", requests, 5s).bytes().utf8_lossy() == "{ok}\n"
   })
 }
+
+// ## Refreshing
+
+fn refresh_request(session: Str) -> Text {
+  json.object().put("op", "refresh").put("session", session).finish()
+}
+
+fn refreshed(position: Int, left: Int) -> Text {
+  json.object().put("reply", "refreshed").put("position", position).put("left", left).finish()
+}
+
+// Kills the server, starts it again, and signs in on a new connection "a".
+fn restart() {
+  kill()
+  start([])
+  close("a")
+  sign_in("a")
+}
+
+// Asks for a page of 10, which has to end the feed at `next`, and returns its ids.
+fn read_to_end(session: Str, cursor: Int, next: Int) -> Text {
+  reply = send("a", page_request(session, cursor, 10))
+  expect reply.ends_with(`"next":` + "{next}" + `,"end":{"reason":"exhausted"}}`)
+  ids_in(reply)
+}
+
+test "a refresh replaces what's unserved, is safe to repeat, and outlasts a restart" {
+  with_server(() => {
+    put_all("a1 b1 c1")
+    session = open()
+    expect ids_in(send("a", page_request(session, 0, 2))) == "a1 b1"
+    put_all("c2 a1 b2")
+    for _ in 0..2 {
+      expect send("a", refresh_request(session)) == `{"reply":"refreshed","position":2,"left":2}`
+    }
+
+    restart()
+    expect read_to_end(session, 0, 4) == "a1 b1 c2 b2"
+    expect send("a", commit_request(session, ["b1"])) == ok
+    put_all("c1 b1 c2")
+    expect send("a", refresh_request(session)) == refreshed(4, 1)
+    expect read_to_end(session, 4, 5) == "c1"
+  })
+}
+
+test "a hide covers a creator whose videos arrive later, and one whose videos are all served" {
+  with_server(() => {
+    put_all("a1 b1")
+    session = open()
+    expect send("a", hide_request(session, "c")) == ok
+    expect read_to_end(session, 0, 2) == "a1 b1"
+
+    restart()
+    put_all("c1/s1 a2/s2")
+    expect send("a", refresh_request(session)) == refreshed(2, 1)
+    expect send("a", hide_request(session, "b")) == ok
+    expect send("a", page_request(session, 0, 10))
+      == `{"reply":"page","items":[{"position":0,"video":{"id":"a1","creator":"a"},"list":"all"},`
+        + `{"position":1,"hidden":true},`
+        + `{"position":2,"video":{"id":"a2","creator":"a","episode":{"series":"s","number":2}},`
+        + `"list":"all"}],"next":3,"end":{"reason":"exhausted"}}`
+  })
+}
+
+test "when memory is short, a refresh is refused before its session is looked up" {
+  with_server(() => {
+    put_all("a1")
+    session = open()
+    put_all("b1")
+    expect is_error(send("a", refresh_request("nobody's")), "unknown_session")
+
+    runtime.simulate_memory_shortage(true)
+    expect is_error(send("a", refresh_request("nobody's")), "try_later")
+    expect is_error(send("a", refresh_request(session)), "try_later")
+    expect read_to_end(session, 0, 1) == "a1"
+  })
+}
+
+test "a refresh that races with a page comes wholly before or after it" {
+  with_server(() => {
+    put_all("a1 b1 c1")
+    session = open()
+    put_all("d1 b1 e1")
+    sign_in("b")
+    (first, reply) = simulate(
+      only: [],
+      () => tasks.all(
+        () => send("a", page_request(session, 0, 2)),
+        () => send("b", refresh_request(session)),
+      ),
+    )
+
+    if ids_in(first) == "a1 b1" {
+      expect reply == refreshed(2, 2) and read_to_end(session, 0, 4) == "a1 b1 d1 e1"
+    } else {
+      expect ids_in(first) == "d1 b1"
+      expect reply == refreshed(0, 3) and read_to_end(session, 0, 3) == "d1 b1 e1"
+    }
+  })
+}
+
+test "whatever fails, a refresh is saved whole or not at all, and a confirmed one is kept" {
+  with_server(() => {
+    put_all("a1 b1")
+    session = open()
+    expect ids_in(send("a", page_request(session, 0, 1))) == "a1"
+    put_all("c1 a1")
+    reply = simulate(() => send("a", refresh_request(session)))
+
+    close("a")
+    sign_in("a")
+    later = read_to_end(session, 0, 2)
+    if reply == refreshed(1, 1) {
+      expect later == "a1 c1"
+    } else if is_error(reply, "try_later") {
+      expect later == "a1 b1"
+    } else {
+      expect later is "a1 c1" | "a1 b1"
+    }
+  })
+}

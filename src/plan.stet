@@ -1,4 +1,4 @@
-// What a session pins when it's opened. A plan never changes after that.
+// What a session pins when it's opened. Only a refresh replaces a plan (renewal.stet).
 import ./spacing { Rules }
 import ./video { Name, Ranking, Video }
 

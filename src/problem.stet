@@ -10,6 +10,6 @@ pub type Code =
   | unknown_session  // The session never existed, was closed or has expired.
   | bad_cursor       // The cursor is past what the session has served.
   | not_served       // A commit names a video that the session hasn't served.
-  | session_full     // The session has hidden too many creators to hide another.
+  | session_full     // The session has served too much to refresh, or hidden too many to hide more.
   | try_later        // The server is full or busy, and nothing was changed.
   | unconfirmed      // The change may or may not have been saved.

@@ -3,6 +3,7 @@ import json { Json }
 import ./pages { Page, PageSize }
 import ./plan { Sources }
 import ./problem { Problem }
+import ./renewal { Refreshed }
 import ./spacing { Rules }
 import ./video { Name, Ranking }
 
@@ -19,6 +20,7 @@ pub type Request =
   | remove_list(RemoveList)
   | open(Open)
   | page(GetPage)
+  | refresh(Refresh)
   | hide(Hide)
   | commit(Commit)
   | close(Close)
@@ -29,11 +31,12 @@ pub data PutList { list: Name, videos: Ranking }
 pub data RemoveList { list: Name }
 pub data Open { viewer: Name, sources: Sources, rules: Rules = [] }
 pub data GetPage { session: Text, cursor: Size, size: PageSize }
+pub data Refresh { session: Text }
 pub data Hide { session: Text, creator: Name }
 pub data Commit { session: Text, videos: List<Name> }
 pub data Close { session: Text }
 
-pub type Reply = ok | opened(Opened) | page(Page) | error(Problem)
+pub type Reply = ok | opened(Opened) | page(Page) | refreshed(Refreshed) | error(Problem)
 
 pub Reply is Json { tag = :member("reply") }
 

@@ -8,6 +8,7 @@ import ./pages { Page, PageSize }
 import ./plan { Candidate, Plan, Sources }
 import ./pool { is_earlier_episode }
 import ./problem { Problem }
+import ./renewal { Refreshed }
 import ./soundness { is_sound }
 import ./spacing { Rules }
 import ./video { Name, Ranking }
@@ -15,6 +16,7 @@ import ./video { Name, Ranking }
 const session_lifetime = 24h
 const max_sessions_per_viewer = 100
 const max_hidden_creators = 16_000
+const full_feed_size = 16_000  // A session that has served this many can't be refreshed.
 
 data RankedList { videos: Ranking }
 
@@ -67,13 +69,17 @@ pub State is saved_state.Stored {
     kept_commits = tx.keeps_rule("a commit is never forgotten", commits_stay)
     proved require kept_commits
 
-    plans_are_fixed = after.plans.all_changes(
-      before.plans,
-      (id, earlier, _) => (earlier is none) == after.sessions.has(id),
-    )
+    plans_carry_on = after.plans.all_changes(before.plans, (id, earlier, later) => {
+      match (earlier, later) {
+        (some(was), some(now)) =>
+          after.sessions.has(id) and now.sources == was.sources and now.rules == was.rules
+        else => (earlier is none) == after.sessions.has(id)
+      }
+    })
+
     kept_plans = tx.keeps_rule(
-      "a plan is added only with a session, and stays as it is while that lasts",
-      plans_are_fixed,
+      "a plan is added only with a session, and keeps its sources and rules while that lasts",
+      plans_carry_on,
     )
     proved require kept_plans
 
@@ -114,7 +120,7 @@ pub fn State.put_list(edit self, name: Name, take videos: Ranking) {
   @lists.put(name, RankedList { videos })
 }
 
-// Sessions have their own copies, so they aren't affected.
+// Sessions have their own copies, so they can go on, though they can't be refreshed.
 pub fn State.remove_list(edit self, name: Name) { @lists.remove(name) }
 
 fn State.ranking(self, name: Name) -> Ranking fails Problem {
@@ -328,6 +334,24 @@ pub fn State.page(edit self, id: Str, cursor: Size, size: PageSize) -> Page fail
   page
 }
 
+// Pins the session's lists again, in place of all that it hasn't served.
+pub fn State.refresh(edit self, id: Str) -> Refreshed fails Problem {
+  session = @session(id)
+  feed = @feed(id)
+  if feed.size >= full_feed_size {
+    fail Problem { code: :session_full, message: "this session has served too much to go on" }
+  }
+
+  renewed = @plans.read(id, pinned => {
+    rankings = pinned.sources.map(source => @ranking(source.list))
+    renewal.renew(pinned, rankings, @seen_among(session.viewer, rankings), feed)
+  }) else panic("every session has a plan")
+
+  left = renewal.count_left(renewed.candidates, session.hidden)
+  @plans.put(id, renewed)
+  Refreshed { position: feed.size, left }
+}
+
 // The creator needn't have a pinned video, since a refresh may bring one.
 pub fn State.hide(edit self, id: Str, creator: Name) fails Problem {
   claim succeeds
@@ -376,7 +400,8 @@ fn State.served_ids(self, id: Str) -> Set<Name> {
   Set.of(rows.map(((_, entry)) => entry.video.id))
 }
 
-// Records that the viewer was shown these videos. Sessions that are already open aren't affected.
+// Records that the viewer was shown these videos. An open session isn't affected until it's
+// refreshed.
 pub fn State.commit(edit self, id: Str, videos: [Name]) fails Problem {
   claim identical(self, State { ..old self, seen: @seen })
   claim succeeds

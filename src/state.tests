@@ -62,17 +62,17 @@ fn State.refusal_of(self, change: fn(edit State)) -> Text? {
   (tx.broken_rule?.text()).map(line => copy Str(line))
 }
 
-test "the store refuses to change or remove a session's plan, or to save one that has no session" {
+test "the store refuses to remove a plan, change its sources or rules, or save it with no session" {
   before = with_session("a1 b1")
-  var other = before.plans.all().values()[0]
-  other.candidates.reverse()
+  pinned = before.plans.all().values()[0]
 
-  mistake = each(0..3)
+  mistake = each(0..4)
   expect before.refusal_of(state => match mistake {
-    0 => state.plans.put("s", other)
-    1 => state.plans.remove("s")
-    else => state.plans.put("t", other)
-  }) == "a plan is added only with a session, and stays as it is while that lasts"
+    0 => state.plans.put("s", Plan { ..pinned, sources: [Source { list: "all", share: 2 }] })
+    1 => state.plans.put("s", Plan { ..pinned, rules: [gap] })
+    2 => state.plans.remove("s")
+    else => state.plans.put("t", pinned)
+  }) == "a plan is added only with a session, and keeps its sources and rules while that lasts"
 }
 
 test "the store refuses to lose a hide, or to change a session's viewer or expiry" {
@@ -109,12 +109,13 @@ test "the store refuses a position that has no session" {
     == "a position is added only to a session, and stays as it is while that lasts"
 }
 
-test "the store accepts a hide, a close, and an open that closes the viewer's oldest session" {
+test "the store accepts a hide, a refresh, a close, and an open that closes the oldest session" {
   var before = with_session("a1 b1")
   expect before.ids("s", 0, 1) == "a1"
   for n in 1..100 { before.open_on_all("s{n.zero_pad(3)}", "ann") }
 
   expect before.refusal_of(state => state.hide("s", "a")) is none
+  expect before.refusal_of(state => { _ = state.refresh("s") }) is none
   expect before.refusal_of(state => state.close("s")) is none
   expect before.refusal_of(state => state.open_on_all("t", "ann")) is none
 }
@@ -285,4 +286,96 @@ test "a viewer's 101st session closes their oldest, and nobody else's" {
   expect state.sessions.has("s")
   state.open_on_all("s100", "ann")
   expect not state.sessions.has("s") and state.sessions.size() == 101
+}
+
+// ## Refreshing
+
+// Replaces the list "all", refreshes the session "s", and returns its position and what's left.
+fn State.refresh_with(edit self, videos: Str) -> (Size, Size) {
+  @put_list("all", samples.ranking(videos))
+  Refreshed { position, left } = @refresh("s")
+  (position, left)
+}
+
+test "spacing reaches back across a refresh, and a blocked feed goes on only after one" {
+  var state = with_session("a1 a2", [gap])
+  blocked = Ending.blocked(Blocked { rules: ["gap"] })
+  expect state.read_from(0) == ("a1", 1, blocked)
+  state.put_list("all", samples.ranking("a2 a3 b1"))
+  expect state.read_from(1) == ("", 1, blocked)
+  expect state.refresh("s") == Refreshed { position: 1, left: 3 }
+  expect state.read_from(1) == ("b1 a2", 3, blocked)
+}
+
+test "a served video keeps its description and its relaxed rules, and is counted as it was" {
+  var state = with_session("a1 a2", [samples.optional(gap)])
+  served = state.page("s", 0, 10).items
+  expect served.map(item => item.relaxed.join(" ")) == ["", "gap"]
+
+  var videos = samples.ranking("a2 a3 b1")
+  videos[0].creator = "b"
+  state.put_list("all", videos)
+  expect state.refresh("s") == Refreshed { position: 2, left: 2 }
+  expect state.read_from(0) == ("a1 a2 b1 a3", 4, :exhausted)
+
+  items = state.page("s", 0, 10).items
+  expect items[..2] == served and items[1].video?.creator == "a"
+  expect items[2..].all(item => item.relaxed.is_empty())
+}
+
+test "a series never goes backwards, though an episode may have a served one's number" {
+  var state = with_session("a2/s2 a3/s3")
+  expect state.ids("s", 0, 1) == "a2"
+  expect state.refresh_with("a5/s5 a1/s1 a4/s4 b2/s2") == (1, 3)
+  expect state.read_from(1) == ("b2 a4 a5", 4, :exhausted)
+  expect state.refresh_with("a3/s3") == (4, 0)
+  expect state.read_from(4) == ("", 4, :exhausted)
+}
+
+test "a served episode rules out earlier ones of its own series, even once its creator is hidden" {
+  var state = with_session("a2/s2")
+  expect state.ids("s", 0, 1) == "a2"
+  state.hide("s", "a")
+  expect state.refresh_with("b1/s1 c1/t1") == (1, 1)
+  expect state.read_from(1) == ("c1", 2, :exhausted)
+}
+
+test "a video's first description decides whether a refresh leaves it out" {
+  var state = with_session("a2/s2")
+  expect state.ids("s", 0, 1) == "a2"
+  expect state.refresh_with("b1/s1 b1 c1 c1/s1") == (1, 1)
+  expect state.read_from(1) == ("c1", 2, :exhausted)
+}
+
+test "a refresh leaves out what any session has committed, and a refused one changes nothing" {
+  var state = State {}
+  state.put_list("all", samples.ranking("a1 b1 c1"))
+  state.open_on_all("first", "ann")
+  expect state.ids("first", 0, 2) == "a1 b1"
+  state.open_on_all("s", "ann")
+  state.commit("first", ["a1"])
+
+  state.remove_list("all")
+  expect state.refresh("s") fails Problem { code: :unknown_list, .. }
+  expect state.refresh_with("a1 b1 c1") == (0, 2)
+  state.remove_list("all")
+  expect state.refresh("s") fails Problem { code: :unknown_list, .. }
+  expect state.read_from(0) == ("b1 c1", 2, :exhausted)
+  state.close("s")
+  expect state.refresh("s") fails Problem { code: :unknown_session, .. }
+}
+
+test "a session that has served 16,000 can't be refreshed, but can read what it has pinned" {
+  var state = with_session("")
+  for position in 0..15_999 {
+    video = samples.ranking("z{position}")[0]
+    state.served.insert(("s", position), Candidate { source: 0, video })
+  }
+
+  expect state.refresh_with("a1 b1 z7") == (15_999, 2)
+  expect state.ids("s", 15_999, 1) == "a1"
+  expect state.refresh("s") fails Problem { code: :session_full, .. }
+  state.remove_list("all")
+  expect state.refresh("s") fails Problem { code: :session_full, .. }
+  expect state.read_from(16_000) == ("b1", 16_001, :exhausted)
 }

@@ -58,8 +58,9 @@ fn sign_in(socket: net.Conn, line: [u8], tokens: config.Tokens) fails Problem {
 }
 
 fn respond(request: Request) -> Reply fails Problem {
-  // New lists and sessions are refused early, which leaves room for the open sessions to go on.
-  if request is :put_list(_) | :open(_) and not config.has_memory_for_growth(largest_open_size) {
+  // New lists and plans are refused early, which leaves room for the open sessions to go on.
+  adds_videos = request is :put_list(_) | :open(_) | :refresh(_)
+  if adds_videos and not config.has_memory_for_growth(largest_open_size) {
     fail Problem { code: :try_later, message: "memory is short" }
   }
 
@@ -133,6 +134,7 @@ fn run(edit state: State, edit tx: Tx, request: Request) -> Reply fails Problem 
       return :opened(Opened { session })
     }
     :page(get) => return :page(state.page(get.session, get.cursor, get.size))
+    :refresh(refresh) => return :refreshed(state.refresh(refresh.session))
     :hide(hide) => state.hide(hide.session, hide.creator)
     :commit(commit) => state.commit(commit.session, commit.videos)
     :close(close) => state.close(close.session)
