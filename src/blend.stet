@@ -58,7 +58,7 @@ fn next(plan: Plan, hidden: Set<Name>, feed: [Candidate]) -> Step {
 
   available = Pool(plan.candidates, hidden, feed)
   tallies = plan.rules.map(rule => Tally(rule, feed))
-  turns = shares.turns_after(plan.sources, feed)
+  turns = shares.turns_after(plan, feed)
 
   var best: Choice? = none
   for index, candidate in plan.candidates {

@@ -44,7 +44,7 @@ pub spec fn is_fair_choice(
 pub spec fn is_preferred(plan: Plan, feed: [Candidate], a: Candidate, b: Candidate) -> Bool {
   spacing.relaxes_less(plan.rules, feed, a.video, b.video)
     or (not spacing.relaxes_less(plan.rules, feed, b.video, a.video)
-      and shares.is_due_before(plan.sources, feed, a.source, b.source))
+      and shares.is_due_before(plan, feed, a.source, b.source))
 }
 
 // No allowed candidate is preferred to this one. A tie goes to the first, so to the source that's
@@ -164,7 +164,7 @@ pub proof fn no_source_is_starved(
   if feed.last() is some(last) {
     before = feed[..feed.size - 1]
     no_source_is_starved(plan, hidden, before, mine, theirs)
-    prove not shares.is_due_before(plan.sources, before, mine, last.source)
+    prove not shares.is_due_before(plan, before, mine, last.source)
   }
 }
 

@@ -38,8 +38,10 @@ fn is_error(reply: Str, code: Str) -> Bool {
 }
 
 // Saves the videos as the list "all".
-fn put_all(videos: Str) {
-  request = json.object().put("op", "put_list").put("list", "all")
+fn put_all(videos: Str) { put_list("all", videos) }
+
+fn put_list(name: Str, videos: Str) {
+  request = json.object().put("op", "put_list").put("list", name)
   expect send("a", request.put("videos", samples.ranking(videos)).finish()) == ok
 }
 
@@ -491,6 +493,23 @@ test "a hide covers a creator whose videos arrive later, and one whose videos ar
         + `{"position":1,"hidden":true},`
         + `{"position":2,"video":{"id":"a2","creator":"a","episode":{"series":"s","number":2}},`
         + `"list":"all"}],"next":3,"end":{"reason":"exhausted"}}`
+  })
+}
+
+test "a list that had run dry doesn't flood the feed after a refresh and a restart" {
+  with_server(() => {
+    put_list("x", "a1 a2 a3 a4 a5")
+    put_list("y", "b1")
+    request =
+      `{"op":"open","viewer":"ann","sources":[{"list":"x","share":1},{"list":"y","share":1}]}`
+    session: Text = json.parse(send("a", request)).at("session").text()
+    expect read_to_end(session, 0, 6) == "a1 b1 a2 a3 a4 a5"
+
+    put_list("x", "a6 a7 a8")
+    put_list("y", "b2 b3 b4")
+    expect send("a", refresh_request(session)) == refreshed(6, 6)
+    restart()
+    expect read_to_end(session, 6, 12) == "b2 a6 b3 a7 b4 a8"
   })
 }
 

@@ -19,7 +19,11 @@ pub data Plan {
   sources: Sources,
   rules: Rules,
   candidates: List<Candidate>,  // in order of source, and then of rank
+  forfeits: List<Size> = [],    // for each source, once the session has been refreshed
 }
+
+// How many turns the source has lost, which is how far refreshes have raised its count.
+pub fn Plan.forfeited(self, source: Int) -> Size { @forfeits.get(source) else 0 }
 
 spec fn has_video(candidates: [Candidate], id: Str) -> Bool {
   any candidate in candidates { candidate.video.id == id }
@@ -51,7 +55,7 @@ pub spec fn is_copy_of(candidates: [Candidate], entries: [Candidate]) -> Bool {
 // its id is in `seen`.
 pub fn pin(sources: Sources, rankings: [Ranking], rules: Rules, seen: Set<Name>) -> Plan {
   require rankings.size == sources.size
-  claim result.sources == sources and result.rules == rules
+  claim result.sources == sources and result.rules == rules and result.forfeits.is_empty()
   claim is_copy_of(result.candidates, unseen(listed(rankings), seen))
   claim every candidate in result.candidates { candidate.source < sources.size }
   claim every candidate in result.candidates { not seen.has(candidate.video.id) }
@@ -102,5 +106,5 @@ pub fn pin(sources: Sources, rankings: [Ranking], rules: Rules, seen: Set<Name>)
     }
   }
 
-  Plan { sources, rules, candidates }
+  Plan { sources, rules, candidates, forfeits: [] }
 }

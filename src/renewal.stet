@@ -1,5 +1,6 @@
 // What a session pins when it's refreshed.
 import ./plan { Candidate, Plan }
+import ./shares
 import ./video { Name, Ranking, Video }
 
 pub data Refreshed {
@@ -36,6 +37,7 @@ pub fn renew(pinned: Plan, rankings: [Ranking], seen: Set<Name>, feed: [Candidat
   progress = Progress(feed)
   var renewed = plan.pin(pinned.sources, rankings, pinned.rules, seen)
   renewed.candidates.retain(candidate => not progress.has_passed(candidate.video))
+  renewed.forfeits = shares.forfeits_at_refresh(pinned, feed)
   renewed
 }
 

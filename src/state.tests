@@ -1,5 +1,5 @@
 import ./fairness { Blocked, Ending }
-import ./plan { Source }
+import ./plan { Share, Source }
 import ./samples
 import ./spacing { Rule }
 
@@ -363,6 +363,37 @@ test "a refresh leaves out what any session has committed, and a refused one cha
   expect state.read_from(0) == ("b1 c1", 2, :exhausted)
   state.close("s")
   expect state.refresh("s") fails Problem { code: :unknown_session, .. }
+}
+
+// Has a session "s" on the lists x and y, each of which is given as its share and its videos.
+fn with_two_lists(x: (Share, Str), y: (Share, Str)) -> State {
+  var state = State {}
+  state.put_list("x", samples.ranking(x.1))
+  state.put_list("y", samples.ranking(y.1))
+  sources = [Source { list: "x", share: x.0 }, Source { list: "y", share: y.0 }]
+  state.open("s", "ann", sources, [], Moment.epoch())
+  state
+}
+
+test "refreshing before every position leaves the shares as they would have been" {
+  var state = with_two_lists((3, "a1 a2 a3 a4 a5 a6"), (1, "b1 b2"))
+  for position, id in ["a1", "a2", "b1", "a3", "a4", "a5", "b2", "a6"] {
+    expect state.refresh("s") == Refreshed { position, left: 8 - position }
+    expect state.ids("s", position, 1) == id
+  }
+}
+
+// a2 was due at 1.5, so y's count rises to 1,500. The position filled last, b1's, was due sooner.
+test "a count is raised to the greatest due time, and no further by more refreshes" {
+  var state = with_two_lists((1, "a1 a2/s1"), (1_000, "b1/s2"))
+  expect state.refresh("s") == Refreshed { position: 0, left: 3 }
+  expect state.plans.get("s")?.forfeits == [0, 0]
+  expect state.ids("s", 0, 9) == "a1 a2 b1"
+
+  for _ in 0..3 {
+    expect state.refresh("s") == Refreshed { position: 3, left: 0 }
+    expect state.plans.get("s")?.forfeits == [0, 1_499]
+  }
 }
 
 test "a session that has served 16,000 can't be refreshed, but can read what it has pinned" {
