@@ -5,20 +5,49 @@ import ./fairness { Blocked, Ending }
 import ./pages { Item, Page }
 import ./plan { Source }
 import ./problem { Problem }
+import ./renewal { Refreshed }
 import ./spacing { Facet, Rule }
 import ./state { State }
 import ./video { Episode, Name, Video }
 
 // ## The model
 
-data Listed { source: Int, list: Name, share: Int, video: Video }
+data Listed { source: Int, list: Name, video: Video }
 
 type Model {
   viewer: Name,
+  sources: List<Source>,
   listed: List<Listed>,  // every list's videos, best first
   rules: List<Rule>,
   hidden: List<Name> = [],
   feed: List<Listed> = [],
+  counts: List<Int>,          // by source
+  filled_at: List<F64> = [],  // each position's due time
+}
+
+// Division rounds equal fractions to the same float, so ties are exact.
+fn Model.due(self, source: Int) -> F64 {
+  (F64(@counts[source]) + 0.5) / F64(@sources[source].share)
+}
+
+// `fresh` is the lists as they are now, less what the viewer has committed.
+fn Model.refresh(edit self, fresh: [Listed]) -> Refreshed {
+  @listed = fresh.filter(entry => {
+    not @is_placed(entry.video)
+      and not @feed.any(served => is_earlier_episode(entry.video, served.video))
+      and not @hidden.has(entry.video.creator)
+  })
+
+  for time in copy @filled_at {
+    for source in 0..@sources.size {
+      while @due(source) < time { @counts[source] += 1 }
+    }
+  }
+
+  var ids = List<Name>()
+  for entry in @listed { ids.push_unique(entry.video.id) }
+
+  Refreshed { position: @feed.size, left: ids.size }
 }
 
 // Their videos count as missing from the lists from now on.
@@ -68,12 +97,10 @@ fn Model.place_one(edit self) -> Ending? {
     if not keeping.is_empty() { allowed = keeping }
   }
 
-  // Division rounds equal fractions to the same float, so ties are exact.
-  chosen = allowed.min_by(entry => {
-    (F64(@feed.count(placed => placed.source == entry.source)) + 0.5) / F64(entry.share)
-  })
-
-  @feed.push(chosen else panic("something is allowed"))
+  chosen = allowed.min_by(entry => @due(entry.source)) else panic("something is allowed")
+  @filled_at.push(@due(chosen.source))
+  @counts[chosen.source] += 1
+  @feed.push(chosen)
   none
 }
 
@@ -104,17 +131,27 @@ type Service {
   commits: List<(Name, Name)> = [],  // a viewer and a video
 }
 
-fn Service.open(edit self, viewer: Name, sources: [Source], rules: List<Rule>) {
+fn Service.listed_for(self, viewer: Name, sources: [Source]) -> List<Listed> {
   var listed = List<Listed>()
   for source, wanted in sources {
     for each in @lists.get(wanted.list) else panic("every list has been put") {
       if @commits.has((viewer, each.id)) { continue }
       video = listed.first_where(entry => entry.video.id == each.id)?.video else each
-      listed.push(Listed { source, list: wanted.list, share: wanted.share, video })
+      listed.push(Listed { source, list: wanted.list, video })
     }
   }
 
-  @sessions.push(Model { viewer, listed, rules })
+  listed
+}
+
+fn Service.open(edit self, viewer: Name, sources: [Source], rules: List<Rule>) {
+  listed = @listed_for(viewer, sources)
+  @sessions.push(Model { viewer, sources, listed, rules, counts: sources.map(_ => 0) })
+}
+
+fn Service.refresh(edit self, session: Size) -> Refreshed {
+  fresh = @listed_for(@sessions[session].viewer, @sessions[session].sources)
+  @sessions[session].refresh(fresh)
 }
 
 // Returns false if the commit is refused.
@@ -227,8 +264,27 @@ fn compare(scale: Scale, steps: Int) {
 
     newest = service.sessions.size - 1
     session = if Sim.below(4) == 0 { Sim.below(newest + 1) } else { newest }
+    if Sim.below(5) == 0 { refresh(edit state, edit service, session, scale, catalog) }
     use_session(edit state, edit service, session, scale)
   }
+}
+
+// Some of the session's lists change first. The server may be asked twice, and the model only once.
+fn refresh(
+  edit state: State,
+  edit service: Service,
+  session: Size,
+  scale: Scale,
+  catalog: [Video],
+) {
+  for source in copy service.sessions[session].sources {
+    if Sim.below(2) == 0 {
+      put_list(edit state, edit service, source.list, scale.random_list(catalog))
+    }
+  }
+
+  expected = service.refresh(session)
+  for _ in 0..up_to(2) { expect state.refresh("{session}") == expected }
 }
 
 fn put_list(edit state: State, edit service: Service, name: Name, videos: List<Video>) {
