@@ -72,21 +72,29 @@ def longest_video(n):
     return {"id": longest(n), "creator": longest(n % 3), "topic": longest(n % 2), "episode": episode}
 
 
-def largest_session():
-    """Every video breaks the rules, so each position has to weigh all 16,000 candidates."""
-    client = Client()
+def put_largest_lists(client, first=0):
+    """Saves 8 lists, with 16,000 videos that are numbered from `first`, and returns their names."""
     lists = [f"large{n}" for n in range(8)]
     for n, name in enumerate(lists):
-        client.call("put_list", list=name, videos=[longest_video(n * 2000 + i) for i in range(2000)])
-    rules = [
-        {"name": f"r{n}", "per": ["creator", "topic"][n % 2], "max": 1, "window": 1000, "optional": True}
-        for n in range(8)
-    ]
-    session = client.open("large", lists, rules)
+        client.call("put_list", list=name, videos=[longest_video(first + n * 2000 + i) for i in range(2000)])
+    return lists
+
+
+# Every video breaks these, so each position has to weigh all of the candidates.
+SLOWEST_RULES = [
+    {"name": f"r{n}", "per": ["creator", "topic"][n % 2], "max": 1, "window": 1000, "optional": True}
+    for n in range(8)
+]
+
+
+def largest_session():
+    client = Client()
+    session = client.open("large", put_largest_lists(client), SLOWEST_RULES)
     for cursor in range(0, 300, 100):
         items = client.call("page", session=session, cursor=cursor, size=100)["items"]
         assert len(items) == 100
     assert len(items[-1]["relaxed"]) == 8
+    assert client.call("refresh", session=session) == {"reply": "refreshed", "position": 300, "left": 15_700}
     client.call("hide", session=session, creator=longest(2))
     client.call("close", session=session)
     print("slowest requests, in seconds:", client.slowest)
@@ -115,12 +123,26 @@ def fill_memory():
         sessions.append(reply["session"])
         assert len(sessions) < 100
     assert reply["code"] == "try_later"
+    assert client.send(json.dumps({"op": "refresh", "session": sessions[0]}))["code"] == "try_later"
     client.call("page", session=sessions[0], cursor=0, size=100)
     client.call("hide", session=sessions[0], creator=longest(1))
     client.call("commit", session=sessions[0], videos=[longest(0)])
     for session in sessions:
         client.call("close", session=session)
     assert client.send(request)["reply"] == "opened"
+
+
+def refresh_often():
+    """Over all of its refreshes, the session pins more than would fit in memory."""
+    client = Client()
+    client.call("put_list", list="fresh", videos=[])
+    session = client.open("endless", ["fresh"])
+    for n in range(300):
+        client.call("put_list", list="fresh", videos=[longest_video(n * 2000 + i) for i in range(2000)])
+        assert client.call("refresh", session=session) == {"reply": "refreshed", "position": n, "left": 2000}
+        client.call("page", session=session, cursor=n, size=1)
+    client.call("close", session=session)
+    client.call("remove_list", list="fresh")
 
 
 def read_on_when_full():
@@ -159,27 +181,33 @@ def watch_half(viewer):
     return session, ids
 
 
-with running_server():
-    largest_session()
-    longest_lines()
-    client = Client()
-    videos = [{"id": f"v{n}", "creator": f"c{n % 40}"} for n in range(200)]
-    client.call("put_list", list="even", videos=videos[::2])
-    client.call("put_list", list="odd", videos=videos[1::2])
-    with ThreadPoolExecutor(50) as pool:
-        watched = list(pool.map(watch_half, range(50)))
-    assert all(ids == watched[0][1] for _, ids in watched)
+def main():
+    with running_server():
+        largest_session()
+        longest_lines()
+        client = Client()
+        videos = [{"id": f"v{n}", "creator": f"c{n % 40}"} for n in range(200)]
+        client.call("put_list", list="even", videos=videos[::2])
+        client.call("put_list", list="odd", videos=videos[1::2])
+        with ThreadPoolExecutor(50) as pool:
+            watched = list(pool.map(watch_half, range(50)))
+        assert all(ids == watched[0][1] for _, ids in watched)
 
-# That server was killed, so this one has only what was saved.
-with running_server(STET_MEMORY="300M") as server:
-    client = Client()
-    for viewer, (session, ids) in enumerate(watched):
-        assert client.read_all(session, 100) == (ids, "exhausted")
-        rest, _ = client.read_all(client.open(f"viewer{viewer}", ["odd", "even"]), 100)
-        assert sorted(rest) == sorted(ids[1::2])
-    fill_memory()
-    server.terminate()
-    assert server.wait(10) == 0
+    # That server was killed, so this one has only what was saved.
+    with running_server(STET_MEMORY="300M") as server:
+        client = Client()
+        for viewer, (session, ids) in enumerate(watched):
+            assert client.read_all(session, 100) == (ids, "exhausted")
+            rest, _ = client.read_all(client.open(f"viewer{viewer}", ["odd", "even"]), 100)
+            assert sorted(rest) == sorted(ids[1::2])
+        fill_memory()
+        server.terminate()
+        assert server.wait(10) == 0
 
-with running_server(data="small", STET_MEMORY="150M"):
-    read_on_when_full()
+    with running_server(data="small", STET_MEMORY="150M"):
+        refresh_often()
+        read_on_when_full()
+
+
+if __name__ == "__main__":
+    main()

@@ -1,0 +1,51 @@
+#!/usr/bin/env python3
+"""Takes one session to its limits on positions and hides. It needs minutes, so the gate doesn't run it.
+
+Run it in an empty folder, with PROGRAM set to the built server and PORT to a free port.
+"""
+import json
+import sys
+from pathlib import Path
+
+sys.path.append(str(Path(__file__).resolve().parent.parent / "test"))
+from run import SLOWEST_RULES, Client, longest, put_largest_lists, running_server
+
+
+def refusal(client, op, **fields):
+    return client.send(json.dumps({"op": op, **fields})).get("code")
+
+
+def read_until(client, session, ids, size):
+    while len(ids) < size:
+        page = client.call("page", session=session, cursor=len(ids), size=min(100, size - len(ids)))
+        assert "end" not in page
+        ids += [item["video"]["id"] for item in page["items"]]
+
+
+with running_server(STET_MEMORY="300M"):
+    client = Client()
+    lists = put_largest_lists(client)
+    session = client.open("endless", lists, SLOWEST_RULES)
+    ids = []
+    read_until(client, session, ids, 15_999)
+
+    # None of these creators has a video.
+    for n in range(16_000):
+        client.call("hide", session=session, creator=longest(f"h{n}"))
+    assert refusal(client, "hide", session=session, creator=longest(0)) == "session_full"
+    client.call("hide", session=session, creator=longest("h0"))
+
+    put_largest_lists(client, first=16_000)
+    assert client.call("refresh", session=session) == {"reply": "refreshed", "position": 15_999, "left": 16_000}
+    read_until(client, session, ids, 16_000)
+    assert refusal(client, "refresh", session=session) == "session_full"
+
+    # The session has to go on while others take all the room that there is.
+    sources = [{"list": name, "share": 1} for name in lists]
+    assert any(refusal(client, "open", viewer="greedy", sources=sources) == "try_later" for _ in range(100))
+    read_until(client, session, ids, 31_999)
+    assert len(set(ids)) == 31_999
+    assert client.call("page", session=session, cursor=31_999, size=1)["end"] == {"reason": "exhausted"}
+    client.call("commit", session=session, videos=ids)
+    client.call("close", session=session)
+    print("slowest requests, in seconds:", client.slowest)
