@@ -142,29 +142,30 @@ proof fn has_one_best_choice(
   claim a == b
 }
 
-// While a source has a video that fits, no other gets ahead of it by more than rounding explains:
-// (taken - 1/2) / share of any source is at most (taken + 1/2) / share of this one.
+// While a source has a video that fits, no other gets ahead of it by more than rounding explains.
+// `start` is where the lists were pinned, and no source is behind another there.
 pub proof fn no_source_is_starved(
   plan: Plan,
   hidden: Set<Name>,
   feed: [Candidate],
+  start: Size,
   mine: Size,
   theirs: Size,
 ) {
-  require mine < plan.sources.size, theirs < plan.sources.size, is_blended(plan, hidden, feed, 0)
-  require every at in 0..feed.size {
+  require mine < plan.sources.size, theirs < plan.sources.size, start <= feed.size
+  require shares.keeps_up(plan, feed[..start], mine, theirs), is_blended(plan, hidden, feed, start)
+  require every at in start..feed.size {
     any candidate in plan.candidates {
       candidate.source == mine and fits(plan, hidden, feed[..at], candidate.video)
     }
   }
 
-  claim (2 * shares.taken(feed, theirs) - 1) * plan.sources[mine].share
-    <= (2 * shares.taken(feed, mine) + 1) * plan.sources[theirs].share
+  claim shares.keeps_up(plan, feed, mine, theirs)
 
-  if feed.last() is some(last) {
+  if feed.size > start {
     before = feed[..feed.size - 1]
-    no_source_is_starved(plan, hidden, before, mine, theirs)
-    prove not shares.is_due_before(plan, before, mine, last.source)
+    no_source_is_starved(plan, hidden, before, start, mine, theirs)
+    prove not shares.is_due_before(plan, before, mine, feed[feed.size - 1].source)
   }
 }
 

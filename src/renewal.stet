@@ -34,6 +34,8 @@ fn Progress.has_passed(self, video: Video) -> Bool {
 // Pins `rankings` as `open` would, less the videos that the feed has passed. Those are taken out
 // last, so that an earlier episode can't come back under another list's description of it.
 pub fn renew(pinned: Plan, rankings: [Ranking], seen: Set<Name>, feed: [Candidate]) -> Plan {
+  claim result.sources == pinned.sources and result.rules == pinned.rules
+
   progress = Progress(feed)
   var renewed = plan.pin(pinned.sources, rankings, pinned.rules, seen)
   renewed.candidates.retain(candidate => not progress.has_passed(candidate.video))

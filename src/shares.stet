@@ -35,6 +35,20 @@ pub spec fn is_due_before(plan: Plan, feed: [Candidate], a: Int, b: Int) -> Bool
       < (2 * count_of(plan, feed, b) + 1) * first.share
 }
 
+// Whether `mine` is behind `theirs` by no more than rounding explains, which is half a video each:
+// their (count - 1/2) / share is at most my (count + 1/2) / share.
+pub spec fn keeps_up(plan: Plan, feed: [Candidate], mine: Int, theirs: Int) -> Bool {
+  plan.sources.get(mine) is some(source)
+    and plan.sources.get(theirs) is some(other)
+    and (2 * count_of(plan, feed, theirs) - 1) * source.share
+      <= (2 * count_of(plan, feed, mine) + 1) * other.share
+}
+
+pub proof fn starts_level(plan: Plan, mine: Size, theirs: Size) {
+  require plan.forfeits.is_empty(), mine < plan.sources.size, theirs < plan.sources.size
+  claim keeps_up(plan, [], mine, theirs)
+}
+
 // Returns, for each source, how many others are ahead of it.
 pub fn turns_after(plan: Plan, feed: [Candidate]) -> List<Int> {
   claim result.size == plan.sources.size

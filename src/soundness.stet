@@ -21,9 +21,7 @@ spec fn obeys(rule: Rule, feed: [Candidate]) -> Bool {
 }
 
 pub spec fn is_sound(plan: Plan, feed: [Candidate]) -> Bool {
-  (every entry in feed { plan.candidates.has(entry) })
-    and has_no_repeats(feed)
-    and every rule in plan.rules { rule.optional or obeys(rule, feed) }
+  has_no_repeats(feed) and every rule in plan.rules { rule.optional or obeys(rule, feed) }
 }
 
 pub proof fn starts_sound(plan: Plan) { claim is_sound(plan, []) }

@@ -109,6 +109,7 @@ pub State is saved_state.Stored {
 
     if not tx.skips_proof {
       proved require if before.is_valid() { after.is_valid() }
+      proved require if before.is_valid() { after.adds_only_pinned(before) }
       proved require if before.is_valid() { after.adds_episodes_in_order(before) }
     }
   }
@@ -135,6 +136,8 @@ fn State.session(self, id: Str) -> Session fails Problem {
 pub spec fn State.has_seen(self, viewer: Name, video: Name) -> Bool {
   @seen.row((viewer, video)) is not none
 }
+
+pub spec fn State.plan_of(self, id: Str) -> Plan? { @plans.row(id) }
 
 pub spec fn State.has_position(self, id: Str, position: Int) -> Bool {
   @served.row((id, position)) is not none
@@ -235,6 +238,10 @@ pub fn State.open(edit self, id: Str, viewer: Name, sources: Sources, rules: Rul
     @served.row(key) is none or @served.row(key) == (old @served).row(key)
   }
 
+  claim every other: Text {
+    if (old @plans).row(other) is some(was) and @plans.row(other) is some(kept) { kept == was }
+  }
+
   claim if succeeds and (old self).is_valid() { @is_valid() }
 
   rankings = sources.map(source => @ranking(source.list))
@@ -292,6 +299,7 @@ pub fn State.page(edit self, id: Str, cursor: Size, size: PageSize) -> Page fail
   }
 
   claim if (old self).is_valid() { @is_valid() }
+  claim if (old self).is_valid() { @adds_only_pinned(old self) }
   claim if (old self).is_valid() { @adds_episodes_in_order(old self) }
   claim if (old self).is_valid() {
     succeeds == (@sessions.row(id) is not none and cursor <= (old self).feed_of(id).size)
@@ -336,6 +344,21 @@ pub fn State.page(edit self, id: Str, cursor: Size, size: PageSize) -> Page fail
 
 // Pins the session's lists again, in place of all that it hasn't served.
 pub fn State.refresh(edit self, id: Str) -> Refreshed fails Problem {
+  claim identical(self, State { ..old self, plans: @plans })
+  claim @plans.differs_only_at(old @plans, id)
+  claim if succeeds {
+    @sessions.row(id) is not none
+      and (old @plans).row(id) is some(was)
+      and @plans.row(id) is some(now)
+      and now.sources == was.sources
+      and now.rules == was.rules
+  } else {
+    identical(self, old self)
+  }
+
+  claim if (old self).is_valid() { @is_valid() }
+
+  prove if @is_valid() { @is_valid_at(id) }
   session = @session(id)
   feed = @feed(id)
   if feed.size >= full_feed_size {
@@ -349,6 +372,7 @@ pub fn State.refresh(edit self, id: Str) -> Refreshed fails Problem {
 
   left = renewal.count_left(renewed.candidates, session.hidden)
   @plans.put(id, renewed)
+  proof stays_valid(old self, self, id)
   Refreshed { position: feed.size, left }
 }
 
@@ -370,6 +394,7 @@ pub fn State.hide(edit self, id: Str, creator: Name) fails Problem {
   claim if (old self).is_valid() { @is_valid() }
 
   var session = @session(id)
+  if not @plans.has(id) { panic("every session has a plan") }
   if session.hidden.has(creator) { return }
   if session.hidden.size >= max_hidden_creators {
     fail Problem { code: :session_full, message: "this session can't hide any more creators" }

@@ -116,6 +116,13 @@ fn run(edit state: State, edit tx: Tx, request: Request) -> Reply fails Problem 
     }
   }
 
+  // Only its own refresh changes what a session has pinned, or raises its counts.
+  claim every id: Text {
+    if (old state).plan_of(id) is some(was) and state.plan_of(id) is some(now) and now != was {
+      request is :refresh(refresh) and refresh.session == id
+    }
+  }
+
   // A creator is hidden only if the client asked, so nothing else lets an episode be skipped.
   claim every id: Text {
     every creator: Name {

@@ -70,7 +70,19 @@ spec fn State.is_served_before(self, id: Str, position: Int, video: Str) -> Bool
   }
 }
 
-// Each episode that a change adds comes after all of the earlier ones that its session pinned,
+// Each position that a change adds has a video that its session had pinned. This is about a change,
+// and not a feed, since a refresh replaces what's pinned.
+spec fn State.adds_only_pinned(self, before: State) -> Bool {
+  every id: Text {
+    every position: Int {
+      if @served.row((id, position)) is some(entry) and not before.has_position(id, position) {
+        before.plans.row(id) is some(pinned) and pinned.candidates.has(entry)
+      }
+    }
+  }
+}
+
+// Each episode that a change adds comes after all of the earlier ones that its session has pinned,
 // apart from those whose creator was already hidden. This is about a change, and not a feed, so
 // that a later hide can't excuse an episode that came too soon.
 spec fn State.adds_episodes_in_order(self, before: State) -> Bool {
