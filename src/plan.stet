@@ -51,6 +51,14 @@ pub spec fn is_copy_of(candidates: [Candidate], entries: [Candidate]) -> Bool {
   }
 }
 
+// The entries in the same order, each with its id's first description.
+pub spec fn first_described(entries: [Candidate]) -> List<Candidate> {
+  entries.map(entry => Candidate {
+    source: entry.source,
+    video: entries.first_where(each => each.video.id == entry.video.id)?.video else entry.video,
+  })
+}
+
 // `rankings` has the videos of each source. A video in several lists is a candidate in each, unless
 // its id is in `seen`.
 pub fn pin(sources: Sources, rankings: [Ranking], rules: Rules, seen: Set<Name>) -> Plan {

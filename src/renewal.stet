@@ -1,11 +1,23 @@
 // What a session pins when it's refreshed.
 import ./plan { Candidate, Plan }
+import ./pool { is_earlier_episode, is_placed }
 import ./shares
 import ./video { Name, Ranking, Video }
 
 pub data Refreshed {
   position: Size,  // the first that's unfilled
   left: Size,      // how many different videos are pinned whose creator isn't hidden
+}
+
+// Whether the feed has served neither this video nor a later episode of its series.
+pub spec fn is_ahead(feed: [Candidate], video: Video) -> Bool {
+  not is_placed(feed, video.id)
+    and every entry in feed { not is_earlier_episode(video, entry.video) }
+}
+
+// What a refresh pins of the lists' entries.
+pub spec fn still_to_come(entries: [Candidate], feed: [Candidate]) -> List<Candidate> {
+  plan.first_described(entries).filter(entry => is_ahead(feed, entry.video))
 }
 
 // How far a feed has got, going by each video's description when it was served.
@@ -15,8 +27,22 @@ type Progress {
 }
 
 fn Progress.new(feed: [Candidate]) -> Progress {
+  claim every video: Video { result.has_passed(video) == not is_ahead(feed, video) }
+
   var latest = Map<Str, Size>()
-  for entry in feed {
+  for done, entry in feed {
+    invariant every other in feed[..done] {
+      if other.video.episode is some(part) {
+        latest.get(part.series) is some(highest) and part.number <= highest
+      }
+    }
+
+    invariant every series, highest in latest {
+      any other in feed {
+        other.video.episode is some(part) and part.series == series and part.number == highest
+      }
+    }
+
     episode = entry.video.episode else continue
     if latest.get(episode.series) is some(highest) and episode.number <= highest { continue }
     latest[episode.series] = episode.number
@@ -35,19 +61,22 @@ fn Progress.has_passed(self, video: Video) -> Bool {
 // last, so that an earlier episode can't come back under another list's description of it.
 pub fn renew(pinned: Plan, rankings: [Ranking], seen: Set<Name>, feed: [Candidate]) -> Plan {
   claim result.sources == pinned.sources and result.rules == pinned.rules
+  claim result.candidates == still_to_come(plan.unseen(plan.listed(rankings), seen), feed)
+  claim every candidate in result.candidates { is_ahead(feed, candidate.video) }
 
   progress = Progress(feed)
   var renewed = plan.pin(pinned.sources, rankings, pinned.rules, seen)
+  prove renewed.candidates == plan.first_described(plan.unseen(plan.listed(rankings), seen))
   renewed.candidates.retain(candidate => not progress.has_passed(candidate.video))
   renewed.forfeits = shares.forfeits_at_refresh(pinned, feed)
   renewed
 }
 
-pub fn count_left(candidates: [Candidate], hidden: Set<Name>) -> Size {
-  var ids = Set<Str>()
-  for candidate in candidates {
-    if not hidden.has(candidate.video.creator) { ids.add(candidate.video.id) }
+pub fn ids_left(candidates: [Candidate], hidden: Set<Name>) -> Set<Name> {
+  claim every id: Name {
+    result.has(id)
+      == any each in candidates { each.video.id == id and not hidden.has(each.video.creator) }
   }
 
-  ids.size
+  Set.of(candidates.filter(each => not hidden.has(each.video.creator)).map(each => each.video.id))
 }

@@ -357,6 +357,21 @@ pub fn State.refresh(edit self, id: Str) -> Refreshed fails Problem {
   }
 
   claim if (old self).is_valid() { @is_valid() }
+  claim if (old self).is_valid() {
+    succeeds
+      == (@sessions.row(id) is not none
+        and @feed_of(id).size < 16_000
+        and (old @plans).row(id) is some(was)
+        and every source in was.sources { @lists.row(source.list) is not none })
+  }
+
+  claim if succeeds and (old self).is_valid() {
+    @sessions.row(id) is some(own)
+      and @plans.row(id) is some(now)
+      and now.candidates == renewal.still_to_come(@unseen_by(own.viewer, now.sources), @feed_of(id))
+      and result.position == @feed_of(id).size
+      and result.left == renewal.ids_left(now.candidates, own.hidden).size
+  }
 
   prove if @is_valid() { @is_valid_at(id) }
   session = @session(id)
@@ -367,10 +382,12 @@ pub fn State.refresh(edit self, id: Str) -> Refreshed fails Problem {
 
   renewed = @plans.read(id, pinned => {
     rankings = pinned.sources.map(source => @ranking(source.list))
-    renewal.renew(pinned, rankings, @seen_among(session.viewer, rankings), feed)
+    seen = @seen_among(session.viewer, rankings)
+    prove plan.unseen(plan.listed(rankings), seen) == @unseen_by(session.viewer, pinned.sources)
+    renewal.renew(pinned, rankings, seen, feed)
   }) else panic("every session has a plan")
 
-  left = renewal.count_left(renewed.candidates, session.hidden)
+  left = renewal.ids_left(renewed.candidates, session.hidden).size
   @plans.put(id, renewed)
   proof stays_valid(old self, self, id)
   Refreshed { position: feed.size, left }
