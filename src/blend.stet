@@ -16,7 +16,7 @@ pub type Step = place(Candidate) | end(Ending)
 // Adds to the feed until it has `size` videos. If it ends before that, this returns why.
 pub fn extend(plan: Plan, hidden: Set<Name>, edit feed: List<Candidate>, size: Int) -> Ending? {
   claim feed.size >= (old feed).size and feed[..(old feed).size] == old feed
-  claim if is_sound(plan, old feed) { is_sound(plan, feed) }
+  claim if is_sound(plan, hidden, old feed) { is_sound(plan, hidden, feed) }
   claim is_blended(plan, hidden, feed, (old feed).size)
   claim match result {
     none => feed.size == max(size, (old feed).size)
@@ -26,7 +26,7 @@ pub fn extend(plan: Plan, hidden: Set<Name>, edit feed: List<Candidate>, size: I
   while feed.size < size {
     match next(plan, hidden, feed) {
       :place(candidate) => {
-        prove if is_sound(plan, feed) { is_sound(plan, feed + [candidate]) } by {
+        prove if is_sound(plan, hidden, feed) { is_sound(plan, hidden, feed + [candidate]) } by {
           soundness.stays_sound(plan, hidden, feed, candidate)
         }
 

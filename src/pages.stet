@@ -91,7 +91,7 @@ pub fn serve(
   size: PageSize,
 ) -> Page {
   require cursor <= feed.size
-  claim if is_sound(plan, old feed) { is_sound(plan, feed) }
+  claim if is_sound(plan, hidden, old feed) { is_sound(plan, hidden, feed) }
   claim result.is_served_from(plan, hidden, old feed, feed, cursor, size)
 
   // Whatever makes videos wait, a viewer loses only those whose creator they hid.

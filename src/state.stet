@@ -419,6 +419,7 @@ pub fn State.hide(edit self, id: Str, creator: Name) fails Problem {
 
   session.hidden.add(creator)
   @sessions.put(id, session)
+  proof stays_valid(old self, self, id)
 }
 
 spec fn State.has_served(self, id: Str, video: Str) -> Bool {

@@ -22,11 +22,17 @@ spec fn feed_from(served: Positions, id: Str, start: Int) -> List<Candidate> {
   [entry] + feed_from(served, id, start + 1)
 }
 
-// A session's saved feed is sound for its saved plan, and an id that has no plan has no feed.
+spec fn State.hidden_in(self, id: Str) -> Set<Name> { @sessions.row(id)?.hidden else Set() }
+
+// A session's saved feed is sound for its plan and hides, and an id that has no plan has no feed.
 spec fn State.is_valid_at(self, id: Str) -> Bool {
   feed = @feed_of(id)
   @has_feed(id, feed)
-    and if @plans.row(id) is some(pinned) { is_sound(pinned, feed) } else { feed.is_empty() }
+    and if @plans.row(id) is some(pinned) {
+      is_sound(pinned, @hidden_in(id), feed)
+    } else {
+      feed.is_empty()
+    }
 }
 
 pub spec fn State.is_valid(self) -> Bool {
@@ -43,9 +49,10 @@ proof fn feed_is_known(state: State, id: Str, feed: [Candidate], start: Int) {
   if start < feed.size { feed_is_known(state, id, feed, start + 1) }
 }
 
-// Whether every other session has the same plan and positions in both.
+// Whether every other session has the same plan, hides and positions in both.
 spec fn State.differs_only_in(self, before: State, id: Str) -> Bool {
   (every other: Text { other == id or @plans.row(other) == before.plans.row(other) })
+    and @sessions.differs_only_at(before.sessions, id)
     and every key: (Text, Int) { key.0 == id or @served.row(key) == before.served.row(key) }
 }
 
