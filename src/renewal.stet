@@ -63,6 +63,7 @@ pub fn renew(pinned: Plan, rankings: [Ranking], seen: Set<Name>, feed: [Candidat
   claim result.sources == pinned.sources and result.rules == pinned.rules
   claim result.candidates == still_to_come(plan.unseen(plan.listed(rankings), seen), feed)
   claim every candidate in result.candidates { is_ahead(feed, candidate.video) }
+  claim shares.are_counts_raised(pinned, result, feed)
 
   progress = Progress(feed)
   var renewed = plan.pin(pinned.sources, rankings, pinned.rules, seen)

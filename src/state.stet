@@ -9,6 +9,7 @@ import ./plan { Candidate, Plan, Sources }
 import ./pool { is_earlier_episode }
 import ./problem { Problem }
 import ./renewal { Refreshed }
+import ./shares
 import ./soundness { is_sound }
 import ./spacing { Rules }
 import ./video { Name, Ranking }
@@ -207,6 +208,7 @@ pub fn State.open(edit self, id: Str, viewer: Name, sources: Sources, rules: Rul
     @plans.row(id) is some(pinned)
       and pinned.sources == sources
       and pinned.rules == rules
+      and pinned.forfeits.is_empty()
       and plan.is_copy_of(pinned.candidates, @unseen_by(viewer, sources))
   }
 
@@ -369,6 +371,8 @@ pub fn State.refresh(edit self, id: Str) -> Refreshed fails Problem {
     @sessions.row(id) is some(own)
       and @plans.row(id) is some(now)
       and now.candidates == renewal.still_to_come(@unseen_by(own.viewer, now.sources), @feed_of(id))
+      and (old @plans).row(id) is some(was)
+      and shares.are_counts_raised(was, now, @feed_of(id))
       and result.position == @feed_of(id).size
       and result.left == renewal.ids_left(now.candidates, own.hidden).size
   }
