@@ -33,6 +33,25 @@ pub fn page_sizes_dont_matter(
   my_page == your_page
 }
 
+// If the two have read as far as each other, they have the same feed. A refresh or a hide there
+// gives both the same plan and hides, so they start from the same feed again.
+pub fn same_position_same_feed(
+  plan: Plan,
+  hidden: Set<Name>,
+  start: List<Candidate>,
+  my_asks: [Ask],
+  your_asks: [Ask],
+) -> Bool {
+  claim result
+
+  mine = feed_after(plan, hidden, start, my_asks)
+  yours = feed_after(plan, hidden, start, your_asks)
+  if mine.size != yours.size { return true }
+
+  proof fairness.blends_agree(plan, hidden, start.size, mine, yours)
+  mine == yours
+}
+
 spec fn grew_from(plan: Plan, hidden: Set<Name>, feed: [Candidate], start: [Candidate]) -> Bool {
   start.size <= feed.size
     and feed[..start.size] == start
