@@ -1,8 +1,8 @@
 # Varied video feed
 
 A server that blends ranked lists of videos into one feed, and serves it in stable pages. It spaces
-out creators, limits topics and keeps episodes in order, across pages and rewinds. It speaks lines
-of JSON over TCP.
+out creators, limits topics and keeps episodes in order, across pages, rewinds and refreshes. It
+speaks lines of JSON over TCP.
 
 ## Try it
 
@@ -31,6 +31,30 @@ between a2 and a3.
       {"position":2,"video":{"id":"a2","creator":"al"},"list":"top"}
     ],"next":3,"end":{"reason":"blocked","rules":["gap"]}}
 
+## Keeping a feed going
+
+When a feed ends, or is about to, put fresh lists under the same names and refresh the session. It
+keeps its spacing, hides and cursors, which a new session wouldn't. To go on from above:
+
+    ask '{"op":"put_list","list":"new","videos":[{"id":"b1","creator":"bo"},{"id":"c1","creator":"cy"}]}'
+    ask '{"op":"refresh","session":"'$session'"}'
+    ask '{"op":"page","session":"'$session'","cursor":3,"size":5}'
+
+The refresh replies `{"reply":"refreshed","position":3,"left":2}`, and the page has c1 and then a3.
+`position` is the first that's unfilled, and `left` counts the different videos now pinned whose
+creator isn't hidden. Spacing may still block some of those.
+
+- **The new lists replace everything unserved.** Left out are the ids that this session has served,
+  those that the viewer has committed by now, and any episode numbered lower than one of its series
+  that this session has served.
+- **What was served stays as it was,** and can still be committed, even if no list has it now.
+- **Shares carry on,** but a list isn't owed the turns that it missed before the refresh.
+- **A refusal changes nothing.** It's the first that applies of `try_later`, `unknown_session`,
+  `session_full` and `unknown_list`, which means that one of the session's lists has been removed.
+
+A refresh doesn't put off the session's expiry. After that, or `session_full`, commit what was shown
+and open another session.
+
 ## The protocol
 
 Each request gets one reply, in order, once its change is on disk. The reply is `{"reply":"ok"}`
@@ -43,8 +67,9 @@ unless the table gives another.
 | `remove_list` | `list` | Removes a list, if it's there. |
 | `open` | `viewer`, `sources`, `rules` (optional) | Pins the lists as they are now, less what the viewer has committed. Replies `opened`, with a `session`. |
 | `page` | `session`, `cursor`, `size` | Replies `page`, with `items`, the `next` cursor, and `end` if the page is short. |
-| `hide` | `session`, `creator` | Leaves that creator out for the rest of the session. |
-| `commit` | `session`, `videos` | Records the ids that were really shown, so that the viewer's later sessions skip them. |
+| `refresh` | `session` | Pins the session's lists again, as they are now. Replies `refreshed`, with `position` and `left`. |
+| `hide` | `session`, `creator` | Leaves that creator out for the rest of the session, even if their videos only arrive later. |
+| `commit` | `session`, `videos` | Records the ids that were really shown, so that the viewer's later sessions and refreshes skip them. |
 | `close` | `session` | Ends a session, if it's there. Otherwise it ends 24 hours after it was opened. |
 
 - **A video** has an `id` and a `creator`, and may have a `topic` and an `episode`, such as
@@ -57,17 +82,18 @@ unless the table gives another.
   the furthest `next` that the session has given.
 - **An item** has `relaxed`, with the rules' names, if it breaks any. If its creator has since been
   hidden, it's just `{"position":7,"hidden":true}`.
-- **The end** has the `reason` `exhausted`, or `blocked` with the required `rules` in the way. To go
-  on, commit and open another session. A feed that had ended may also go on after a hide.
+- **The end** has the `reason` `exhausted`, or `blocked` with the required `rules` in the way. A feed
+  that had ended may go on after a refresh or a hide.
 - **An error** is `{"reply":"error","code":…,"message":…}`, and src/problem.stet explains each code.
   The connection is closed after a failed sign-in, `not_json` or `too_long`, and after five idle
-  minutes. Any request is safe to repeat, though a repeated `open` makes a second session.
+  minutes. Any request is safe to repeat, though a repeated `open` makes a second session, and a
+  repeated `refresh` takes in whatever has changed since.
 
 Each position goes to the list that's furthest behind its share, among those with a video that
 fits, and that list gives its best one. The videos that it passes over keep their rank. If nothing
 fits, optional rules give way, the last listed first. If that isn't enough, the feed ends.
 
-An episode waits for every earlier one of its series that the session pinned and whose creator isn't
+An episode waits for every earlier one of its series that's now pinned and whose creator isn't
 hidden. From the moment that a creator is hidden, their unserved episodes count as missing from the
 session's lists. An episode that this frees keeps its rank, and competes for the next unfilled
 position as usual. Positions that were already served stay as they are.
@@ -81,13 +107,19 @@ A name or an id has 1 to 64 bytes, a list up to 2,000 videos, a page 1 to 100, a
 4 MiB. A session has 1 to 8 sources and up to 8 rules, and `share`, `max` and `window` go from 1 to
 1,000. A viewer's 101st open session closes their oldest.
 
+A session can be refreshed any number of times until it has served 16,000 positions. From then on a
+refresh gets `session_full`, though it can still page through what it has pinned. It may hide 16,000
+creators. Hiding a further one gets `session_full`, and repeating a hide still succeeds.
+
 Each session keeps its own copy of its lists in memory, about 300 KB for 1,500 videos, so close it
-when it's done. What it has served is on disk. When memory or the disk is full, a request that adds
-data there gets `try_later`. As memory runs short, new lists and sessions are refused first, so that
-open sessions can go on. Of their requests, only a hide adds to what's kept in memory.
+when it's done. A refresh replaces that copy, and what it has served is on disk. When memory or the
+disk is full, a request that adds data there gets `try_later`. As memory runs short, new lists,
+sessions and refreshes are refused first, so that open sessions can go on. Of their other requests,
+only a hide adds to what's kept in memory.
 
 Requests run one at a time, so every client waits behind a slow one. The slowest that we found takes
-about 0.8 s: a page of 100, from 16,000 videos that each break 8 optional rules.
+about 0.8 s: a page of 100, from 16,000 videos that each break 8 optional rules. The largest refresh
+takes about 0.1 s.
 
 ## What's proved
 
@@ -95,16 +127,18 @@ The proofs are about calls that return, so they don't rule out a panic or a slow
 the store's word for what its tables do.
 
 **Of the saved data, for every request and for expiry:**
-- A session's feed has only videos that it pinned, and none twice.
+- Each position gets a video that its session had pinned at the time. No video comes twice, however
+  often the session is refreshed.
 - No window of it, wherever it falls, has more of a creator or topic than a required rule allows.
-- An episode comes after every earlier one of its series that the session pinned, apart from those
-  whose creator was already hidden when its position was filled.
-- While a session lasts, its viewer, its expiry, what it pinned and its served positions don't
-  change, and it never loses a hide.
+- An episode comes after every earlier one of its series that was pinned when its position was
+  filled, apart from those whose creator was already hidden.
+- No position has an episode numbered lower than one of its series at an earlier position.
+- While a session lasts, its viewer, expiry, sources, rules and served positions don't change, and
+  it never loses a hide.
 - A session that ends leaves nothing behind but its commits, and a commit is never forgotten.
 
 The last two are also checked on every change, and nothing is saved if one is broken. The first
-three are true of an empty store, and every change keeps them true, but nothing checks the data
+four are true of an empty store, and every change keeps them true, but nothing checks the data
 that's already on disk.
 
 **Of each operation on that data,** if the server has room for it and can save it:
@@ -114,10 +148,19 @@ that's already on disk.
   another viewer's session. It closes one of its own viewer's only if they have 100, and then the
   one with the lowest id, which the store makes the oldest.
 - No request ends a session but that `open` and its own `close`, and only `page` fills positions.
+  Only its own `refresh` changes what a session has pinned, or raises a count.
+- `refresh` succeeds exactly if the session exists, has served fewer than 16,000 positions, and its
+  lists all exist. It pins what `open` would, less just the ids that the session has served and the
+  episodes before a served one, and replies with the right `position` and `left`. It changes nothing
+  but that session's pinned videos and counts.
+- `refresh` raises each count just enough that its source is due no earlier than any position was
+  filled. After it, no source is behind another by more than rounding explains. One that already
+  wasn't keeps its count, so repeating a refresh raises none.
 - `page` succeeds exactly if the session exists and the cursor isn't past what it has served. Each
   item has that position's saved video and list, and names exactly the rules that it breaks. If its
   creator is hidden, it has none of those. No position past the page is filled.
-- `hide` hides that creator's videos in that session, and no others. No other request hides any.
+- `hide` succeeds exactly if the session exists, and has hidden that creator or fewer than 16,000.
+  It hides that creator in that session, and no others. No other request hides any.
 - `commit` succeeds exactly if the session exists and has served every video named. It then records
   just those, for that session's viewer. No other request records any.
 
@@ -127,15 +170,17 @@ that's already on disk.
   ahead of all those listed after it.
 - Among the videos that do equally well by the rules, it goes to the source that's due soonest by
   its share, then to the source named first, and then to the best rank.
-- So with the same creators hidden throughout, a source that has always had a video that fits is
-  never behind another by more than rounding explains, which is half a video each.
+- So with the same creators hidden throughout, a source that has had a video that fits ever since the
+  lists were pinned is never behind another by more than rounding explains, which is half a video each.
 - The feed ends only if no video could come next. It's called `blocked` exactly when some video is
   held back by required rules alone, and then it names just the required rules that hold one back.
 - It's called `exhausted` only if it has served every pinned video whose creator isn't hidden.
-- With the same creators hidden, a page is the same whatever pages and rewinds came before it.
+- Between one hide or refresh and the next, a page is the same whatever pages and rewinds came before
+  it. So is the feed up to any position, which is all that a refresh there takes from them.
 
 **The rest is only tested.** That includes reading a request, passing its fields to the right
-operation and writing the reply. It also includes sign-in, that expiry runs on time and ends only the
-sessions that are due, that `close` and a 101st `open` do end one, clients that race, crashes, disk
-faults, low memory and the largest requests. As a check on the claims' own wording, generated
-sessions of several viewers are compared with a slow model.
+operation and writing the reply. It also includes sign-in, which code a refusal gets, that expiry runs
+on time and ends only the sessions that are due, that `close` and a 101st `open` do end one, clients
+that race, crashes, disk faults, low memory, that refreshes don't add up in memory, and the largest
+requests. As a check on the claims' own wording, generated sessions of several viewers, with
+refreshes and hides, are compared with a slow model.

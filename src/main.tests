@@ -384,7 +384,7 @@ type Step = read_on | rewind | commit
 
 type Steps = List<Step> where it.size <= 6
 
-// Only a hide may add to what a session keeps in memory.
+// Only a hide or a refresh may add to what a session keeps in memory.
 test "an open session needs no more memory to be read, committed or closed" (steps: Steps) {
   with_server(() => {
     put_all("a1 b1 c1 d1 e1 f1")
