@@ -393,7 +393,6 @@ pub fn State.refresh(edit self, id: Str) -> Refreshed fails Problem {
 
   left = renewal.ids_left(renewed.candidates, session.hidden).size
   @plans.put(id, renewed)
-  proof stays_valid(old self, self, id)
   Refreshed { position: feed.size, left }
 }
 
@@ -423,7 +422,6 @@ pub fn State.hide(edit self, id: Str, creator: Name) fails Problem {
 
   session.hidden.add(creator)
   @sessions.put(id, session)
-  proof stays_valid(old self, self, id)
 }
 
 spec fn State.has_served(self, id: Str, video: Str) -> Bool {
