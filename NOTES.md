@@ -1,32 +1,40 @@
 # Notes
 
 ## Open questions about the spec
-None.
+- **Should an unhide bring back an episode that its series has passed?** Say that I hide al, am
+  served bo's episode 2, and unhide al, whose episode 1 is unserved. The ticket lets al's unserved
+  videos come again, but rule 12 says that a series never goes backwards. The ticket doesn't name that
+  rule, so it's kept: the unhide unpins episode 1, as a refresh would. Nothing waits for it, and the
+  feed can be `exhausted` without it. A later session can still serve it. Rules 7 and 9 now say so.
 
 ## What must always hold
 1. No video appears twice in a session, however often it's refreshed.
-2. With the same hides and refreshes at the same positions, I get the same feed whatever page sizes
-   I ask for, and a rewind shows the same videos in the same positions.
+2. With the same hides, unhides and refreshes at the same positions, I get the same feed whatever
+   page sizes I ask for, and a rewind shows the same videos in the same positions.
 3. A creator or a topic never comes up more often than a required rule allows, on one page or across
    pages and refreshes. An optional rule is relaxed only when nothing else fits, and I'm told.
-4. I never get an episode ahead of an earlier one that my session has pinned at the time, unless I
-   had already hidden the earlier one's creator.
+4. I never get an episode ahead of an earlier one that my session has pinned at the time, unless the
+   earlier one's creator is hidden at that time.
 5. The feed doesn't end while a video still fits, and it says why it ended.
-6. Once I've hidden a creator, that session never sends me their videos again, even those that only
-   arrive with a refresh.
+6. A creator whom I hid stays hidden until I unhide that creator in that session. Nothing else undoes
+   a hide. Until then it sends me none of their videos, even those that only arrive with a refresh.
 7. What I've committed is left out of my later sessions and refreshes, even after a crash. Nothing
    else is, except that a refresh leaves out what its session has served, and episodes before those.
+   An unhide leaves out such episodes too.
 8. Of the videos that fit, I get the best ranked one from the list that's furthest behind its share.
    A list isn't owed the turns that it missed before a refresh.
-9. A session keeps the lists that it pinned until it's refreshed, and when it ends, only its commits
-   are kept.
-10. Once I've hidden a creator, no video waits for an episode of theirs. My feed is `exhausted` only
-    when it has served every video now pinned whose creator I haven't hidden.
-11. A hide or a refresh never moves or replaces a video that was already served.
+9. A session keeps the lists that it pinned until it's refreshed, less any episodes that an unhide
+   leaves out for rule 12. When it ends, only its commits are kept.
+10. While a creator is hidden, no video waits for an episode of theirs. My feed is `exhausted` only
+    when it has served every video now pinned whose creator isn't hidden.
+11. A hide, an unhide or a refresh never moves or replaces a video that was already served.
 12. Within a session, a series never goes backwards: I never get an episode numbered lower than one
     that I was already served.
-13. A refused request changes nothing, and nor does a refresh that's repeated at once.
+13. A refused request changes nothing, and nor does a refresh that's repeated at once, or an unhide
+    of a creator who isn't hidden.
 14. The memory that a session uses doesn't grow with the number of its refreshes.
+15. If I hide a creator, and unhide them before another position is filled, my feed is as if I had
+    never hidden them.
 
 ## Other rules that a user would notice
 - A source's count rises by one for each position that it fills, and its next video is due at
@@ -38,14 +46,15 @@ None.
   the first description in the first source is used, also to decide whether a refresh leaves it out
   as an earlier episode.
 - A served video counts as it was described when it was served, for spacing, for hides and for how
-  far its series has got. It counts even if its creator has since been hidden.
+  far its series has got. It counts even while its creator is hidden.
 - A list that's named twice counts as two sources, each with its own share. Rules may share a name.
 - The blend doesn't look ahead, so it may end as blocked where another order would have fitted more.
 - A topic rule doesn't count a video that has no topic, though that video takes up a position.
 - An episode doesn't wait for one that's missing from the session's lists, was committed before they
   were pinned, or has the same number.
 - A hide lasts for its session alone, so a service that wants more repeats it in the next.
-- Every name that a session hides counts toward its 16,000, whether or not any video has it.
+- Every name that's now hidden counts toward its session's 16,000, whether or not any video has it.
+- After an unhide, later episodes wait for that creator's again, unless the series has passed them.
 - Builds from before `refresh` didn't save a hide of a creator who had no pinned video. In a session
   that one of them saved, such a hide has to be repeated before a refresh.
 - Spacing counts positions, including those that a hide has emptied. A client that skips them may
