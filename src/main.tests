@@ -118,6 +118,9 @@ test "a bad request is refused, and the connection stays open" {
       `{"op":"page","session":"s","cursor":-1,"size":1}`,
       `{"op":"page","session":"s","cursor":0,"size":0}`,
       `{"op":"page","session":"s","cursor":0,"size":101}`,
+      `{"op":"unhide","session":"s"}`,
+      unhide_request("s", ""),
+      unhide_request("s", "a".repeat(65)),
     )
     expect is_error(send("a", bad), "bad_request")
     expect send("a", put_news) == ok
@@ -567,6 +570,92 @@ test "whatever fails, a refresh is saved whole or not at all, and a confirmed on
       expect later == "a1 b1"
     } else {
       expect later is "a1 c1" | "a1 b1"
+    }
+  })
+}
+
+// ## Unhiding
+
+fn unhide_request(session: Str, creator: Str) -> Text {
+  json.object().put("op", "unhide").put("session", session).put("creator", creator).finish()
+}
+
+test "an unhide moves no served video, and outlasts a restart" {
+  with_server(() => {
+    put_all("a1 b1 a2 c1")
+    session = open()
+    expect ids_in(send("a", page_request(session, 0, 2))) == "a1 b1"
+    expect send("a", hide_request(session, "a")) == ok
+    expect send("a", page_request(session, 0, 3))
+      == `{"reply":"page","items":[{"position":0,"hidden":true},`
+        + `{"position":1,"video":{"id":"b1","creator":"b"},"list":"all"},`
+        + `{"position":2,"video":{"id":"c1","creator":"c"},"list":"all"}],"next":3}`
+    expect send("a", unhide_request(session, "a")) == ok
+
+    restart()
+    expect read_to_end(session, 0, 4) == "a1 b1 c1 a2"
+  })
+}
+
+test "an unhide is for one session, which has to exist" {
+  with_server(() => {
+    put_all("a1 b1")
+    (first, second) = (open(), open())
+    for session in [first, second] { expect send("a", hide_request(session, "a")) == ok }
+
+    expect send("a", unhide_request(first, "a")) == ok
+    expect read_to_end(first, 0, 2) == "a1 b1"
+    expect read_to_end(second, 0, 1) == "b1"
+    expect send("a", json.object().put("op", "close").put("session", first).finish()) == ok
+    expect is_error(send("a", unhide_request(first, "a")), "unknown_session")
+  })
+}
+
+// Returns a session that has hidden a, and has served b2 without waiting for a1.
+fn open_and_skip_an_episode() -> Text {
+  put_all("a1/s1 b2/s2 a3/s3 c1")
+  session = open()
+  expect send("a", hide_request(session, "a")) == ok
+  expect ids_in(send("a", page_request(session, 0, 1))) == "b2"
+  session
+}
+
+test "an unhide works when memory is short" {
+  with_server(() => {
+    session = open_and_skip_an_episode()
+    runtime.simulate_memory_shortage(true)
+    expect send("a", unhide_request(session, "a")) == ok
+    expect read_to_end(session, 0, 3) == "b2 a3 c1"
+  })
+}
+
+test "unhides that race with a page come wholly before or after it" {
+  with_server(() => {
+    session = open_and_skip_an_episode()
+    for i in 0..3 { sign_in("client-{i}") }
+
+    undo = unhide_request(session, "a")
+    requests = [page_request(session, 1, 1), undo, undo]
+    replies = simulate(only: [], () => tasks.map_index(3, i => send("client-{i}", requests[i])))
+    expect replies[1] == ok and replies[2] == ok
+    expect (ids_in(replies[0]), read_to_end(session, 1, 3)) is ("a3", "a3 c1") | ("c1", "c1 a3")
+  })
+}
+
+test "whatever fails, an unhide is saved whole or not at all, and a confirmed one is kept" {
+  with_server(() => {
+    session = open_and_skip_an_episode()
+    reply = simulate(() => send("a", unhide_request(session, "a")))
+
+    close("a")
+    sign_in("a")
+    later = ids_in(send("a", page_request(session, 0, 9)))
+    if reply == ok {
+      expect later == "b2 a3 c1"
+    } else if is_error(reply, "try_later") {
+      expect later == "b2 c1"
+    } else {
+      expect later is "b2 a3 c1" | "b2 c1"
     }
   })
 }

@@ -22,6 +22,7 @@ pub type Request =
   | page(GetPage)
   | refresh(Refresh)
   | hide(Hide)
+  | unhide(Unhide)
   | commit(Commit)
   | close(Close)
 
@@ -33,6 +34,7 @@ pub data Open { viewer: Name, sources: Sources, rules: Rules = [] }
 pub data GetPage { session: Text, cursor: Size, size: PageSize }
 pub data Refresh { session: Text }
 pub data Hide { session: Text, creator: Name }
+pub data Unhide { session: Text, creator: Name }
 pub data Commit { session: Text, videos: List<Name> }
 pub data Close { session: Text }
 

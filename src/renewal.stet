@@ -1,4 +1,4 @@
-// What a session pins when it's refreshed.
+// What a session pins when it's refreshed, and what stays pinned when a creator is unhidden.
 import ./plan { Candidate, Plan }
 import ./pool { is_earlier_episode, is_placed }
 import ./shares
@@ -57,6 +57,10 @@ fn Progress.has_passed(self, video: Video) -> Bool {
   @latest.get(episode.series) is some(highest) and episode.number < highest
 }
 
+fn Progress.has_skipped(self, video: Video, creator: Name) -> Bool {
+  video.creator == creator and not @served.has(video.id) and @has_passed(video)
+}
+
 // Pins `rankings` as `open` would, less the videos that the feed has passed. Those are taken out
 // last, so that an earlier episode can't come back under another list's description of it.
 pub fn renew(pinned: Plan, rankings: [Ranking], seen: Set<Name>, feed: [Candidate]) -> Plan {
@@ -71,6 +75,16 @@ pub fn renew(pinned: Plan, rankings: [Ranking], seen: Set<Name>, feed: [Candidat
   renewed.candidates.retain(candidate => not progress.has_passed(candidate.video))
   renewed.forfeits = shares.forfeits_at_refresh(pinned, feed)
   renewed
+}
+
+// A series may have gone on without this creator's episodes while they were hidden, and those would
+// now take it backwards. Returns the plan without them, or none if it has none.
+pub fn without_skipped(pinned: Plan, creator: Name, feed: [Candidate]) -> Plan? {
+  progress = Progress(feed)
+  if not pinned.candidates.any(each => progress.has_skipped(each.video, creator)) { return none }
+
+  candidates = pinned.candidates.filter(each => not progress.has_skipped(each.video, creator))
+  Plan { ..pinned, candidates }
 }
 
 pub fn ids_left(candidates: [Candidate], hidden: Set<Name>) -> Set<Name> {

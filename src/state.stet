@@ -87,13 +87,17 @@ pub State is saved_state.Stored {
     sessions_carry_on = after.sessions.all_changes(
       before.sessions,
       (_, earlier, later) => match (earlier, later) {
-        (some(was), some(now)) =>
-          now.viewer == was.viewer and now.expires == was.expires and now.hidden.has_all(was.hidden)
+        (some(was), some(now)) => now.viewer == was.viewer
+          and now.expires == was.expires
+          and (now.hidden.has_all(was.hidden)
+            or (was.hidden.has_all(now.hidden) and now.hidden.size == was.hidden.size - 1))
         else => true
       },
     )
-    kept_sessions =
-      tx.keeps_rule("a session keeps its viewer, its expiry and its hides", sessions_carry_on)
+    kept_sessions = tx.keeps_rule(
+      "a session keeps its viewer, its expiry and its hides, unless just one hide is undone",
+      sessions_carry_on,
+    )
     proved require kept_sessions
 
     rows_go_together = after.sessions.all_changes(before.sessions, (id, _, later) => {
@@ -421,6 +425,18 @@ pub fn State.hide(edit self, id: Str, creator: Name) fails Problem {
   }
 
   session.hidden.add(creator)
+  @sessions.put(id, session)
+}
+
+// Unhiding a creator who isn't hidden does nothing, so it's safe to repeat.
+pub fn State.unhide(edit self, id: Str, creator: Name) fails Problem {
+  var session = @session(id)
+  if not session.hidden.swap_remove(creator) { return }
+
+  feed = @feed(id)
+  trimmed = @plans.read(id, pinned => renewal.without_skipped(pinned, creator, feed))
+    else panic("every session has a plan")
+  if trimmed is some(smaller) { @plans.put(id, smaller) }
   @sessions.put(id, session)
 }
 

@@ -75,17 +75,20 @@ test "the store refuses to remove a plan, change its sources or rules, or save i
   }) == "a plan is added only with a session, and keeps its sources and rules while that lasts"
 }
 
-test "the store refuses to lose a hide, or to change a session's viewer or expiry" {
+test "the store refuses to swap a hide or lose two, or to change a session's viewer or expiry" {
   var before = with_session("a1 b1")
   before.hide("s", "a")
+  before.hide("s", "c")
   was = before.session("s")
   now = each(
+    Session { ..was, hidden: Set.of<Name>(["b", "c"]) },
     Session { ..was, hidden: Set.of<Name>(["b"]) },
+    Session { ..was, hidden: Set() },
     Session { ..was, viewer: "bo" },
     Session { ..was, expires: was.expires + 1s },
   )
   expect before.refusal_of(state => state.sessions.put("s", now))
-    == "a session keeps its viewer, its expiry and its hides"
+    == "a session keeps its viewer, its expiry and its hides, unless just one hide is undone"
 }
 
 test "the store refuses to leave an ended session's rows, or to save a session with no plan" {
@@ -409,4 +412,116 @@ test "a session that has served 16,000 can't be refreshed, but can read what it 
   state.remove_list("all")
   expect state.refresh("s") fails Problem { code: :session_full, .. }
   expect state.read_from(16_000) == ("b1", 16_001, :exhausted)
+}
+
+// ## Unhiding
+
+test "one unhide undoes a repeated hide, and unhiding anyone who isn't hidden changes nothing" {
+  var state = with_session("a1 b1 a2")
+  for _ in 0..2 { state.hide("s", "a") }
+
+  for creator in ["a", "a", "c"] {
+    state.unhide("s", creator)
+    expect state.read_from(0) == ("a1 b1 a2", 3, :exhausted)
+  }
+}
+
+test "an unhide shows served videos as they were, and leaves the other hides" {
+  var state = with_session("b1 a1/s1 a2/s2", [samples.optional(gap)])
+  served = state.page("s", 0, 10).items
+  expect served[2].relaxed == ["gap"]
+  for creator in ["a", "b"] { state.hide("s", creator) }
+
+  if each(true, false) { expect state.refresh_with("a2:news") == (3, 0) }
+  state.unhide("s", "a")
+  expect state.ids("s", 0, 10) == "- a1 a2"
+  expect state.page("s", 1, 10).items == served[1..]
+}
+
+test "a blocked feed goes on after an unhide" {
+  var state = with_session("a1 a2 b1", [gap])
+  state.hide("s", "b")
+  expect state.read_from(0) == ("a1", 1, :blocked(Blocked { rules: ["gap"] }))
+  state.unhide("s", "b")
+  expect state.read_from(1) == ("b1 a2", 3, :exhausted)
+}
+
+test "an exhausted feed is blocked if what an unhide brings back doesn't fit" {
+  var state = with_session("a1 a2", [gap])
+  expect state.ids("s", 0, 1) == "a1"
+  state.hide("s", "a")
+  expect state.read_from(1) == ("", 1, :exhausted)
+  state.unhide("s", "a")
+  expect state.read_from(1) == ("", 1, :blocked(Blocked { rules: ["gap"] }))
+}
+
+test "an unhide brings back what a refresh pinned, takes in no new list, and can be undone" {
+  var state = with_session("b1")
+  for creator in ["a", "c"] { state.hide("s", creator) }
+
+  expect state.refresh_with("a1 c1 b1") == (0, 1)
+  state.put_list("all", samples.ranking("a2 c2"))
+  state.unhide("s", "a")
+  expect state.read_from(0) == ("a1 b1", 2, :exhausted)
+  expect state.refresh("s") == Refreshed { position: 2, left: 1 }
+  state.hide("s", "a")
+  expect state.read_from(0) == ("- b1", 2, :exhausted)
+}
+
+test "a list that waited for an unhide catches up" {
+  var state = with_two_lists((1, "a1 a2 a3 a4"), (1, "b1 b2"))
+  state.hide("s", "b")
+  expect state.ids("s", 0, 3) == "a1 a2 a3"
+  state.unhide("s", "b")
+  expect state.read_from(3) == ("b1 b2 a4", 6, :exhausted)
+}
+
+test "a session with 16,000 hides can unhide, which makes room for one more" {
+  var state = with_session("a1 b1 c1")
+  expect state.sessions.update("s", session => {
+    for n in 1..16_000 { session.hidden.add("creator{n}") }
+  })
+
+  state.hide("s", "a")
+  for creator in ["nobody", "a"] { state.unhide("s", creator) }
+
+  state.hide("s", "b")
+  expect state.hide("s", "a") fails Problem { code: :session_full, .. }
+  expect state.ids("s", 0, 9) == "a1 c1"
+}
+
+test "an unhide doesn't take a series backwards, and nothing waits for the skipped episode" {
+  var state = with_session("a1/s1 b2/s2 c4/s4 a3/s3 a2/s2 a9/t1")
+  state.hide("s", "a")
+  expect state.ids("s", 0, 1) == "b2"
+  state.unhide("s", "a")
+  expect state.read_from(1) == ("a2 a3 c4 a9", 5, :exhausted)
+
+  state.open_on_all("later", "ann")
+  expect state.ids("later", 0, 1) == "a1"
+}
+
+test "a skipped episode stays out even if the one that passed it is hidden" {
+  var state = with_session("a1/s1 b1/s1 c2/s2")
+  for creator in ["a", "b"] { state.hide("s", creator) }
+
+  expect state.ids("s", 0, 1) == "c2"
+  state.hide("s", "c")
+  for creator in ["a", "b"] {
+    state.unhide("s", creator)
+    expect state.read_from(0) == ("-", 1, :exhausted)
+  }
+}
+
+test "a hide that's undone before another position is filled leaves no trace" {
+  var state = with_session("c3/s3 a2/s2 a1/s1 b1", [gap])
+  expect state.ids("s", 0, 1) == "a1"
+  state.hide("s", "a")
+  expect state.ids("s", 0, 1) == "-"
+  if each(true, false) {
+    expect state.refresh("s") == Refreshed { position: 1, left: 2 }
+  }
+
+  state.unhide("s", "a")
+  expect state.read_from(0) == ("a1 b1 a2 c3", 4, :exhausted)
 }

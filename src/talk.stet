@@ -143,6 +143,7 @@ fn run(edit state: State, edit tx: Tx, request: Request) -> Reply fails Problem 
     :page(get) => return :page(state.page(get.session, get.cursor, get.size))
     :refresh(refresh) => return :refreshed(state.refresh(refresh.session))
     :hide(hide) => state.hide(hide.session, hide.creator)
+    :unhide(unhide) => state.unhide(unhide.session, unhide.creator)
     :commit(commit) => state.commit(commit.session, commit.videos)
     :close(close) => state.close(close.session)
   }
