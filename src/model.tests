@@ -32,11 +32,7 @@ fn Model.due(self, source: Int) -> F64 {
 
 // `fresh` is the lists as they are now, less what the viewer has committed.
 fn Model.refresh(edit self, fresh: [Listed]) -> Refreshed {
-  @listed = fresh.filter(entry => {
-    not @is_placed(entry.video)
-      and not @feed.any(served => is_earlier_episode(entry.video, served.video))
-      and not @hidden.has(entry.video.creator)
-  })
+  @listed = fresh.filter(entry => not @is_placed(entry.video) and not @goes_backwards(entry.video))
 
   for time in copy @filled_at {
     for source in 0..@sources.size {
@@ -45,22 +41,28 @@ fn Model.refresh(edit self, fresh: [Listed]) -> Refreshed {
   }
 
   var ids = List<Name>()
-  for entry in @listed { ids.push_unique(entry.video.id) }
+  for entry in @left() { ids.push_unique(entry.video.id) }
 
   Refreshed { position: @feed.size, left: ids.size }
 }
 
-// Their videos count as missing from the lists from now on.
-fn Model.hide(edit self, creator: Name) {
-  @hidden.push(creator)
-  @listed.retain(entry => entry.video.creator != creator)
-}
+fn Model.hide(edit self, creator: Name) { @hidden.push(creator) }
+
+fn Model.unhide(edit self, creator: Name) { @hidden.retain(name => name != creator) }
 
 fn Model.is_placed(self, video: Video) -> Bool { @feed.any(entry => entry.video.id == video.id) }
 
-fn Model.is_waiting(self, video: Video) -> Bool {
-  if @is_placed(video) { return false }
-  not @listed.any(other => is_earlier_episode(other.video, video) and not @is_placed(other.video))
+fn Model.goes_backwards(self, video: Video) -> Bool {
+  @feed.any(served => is_earlier_episode(video, served.video))
+}
+
+// The videos that may still come. The rest count as missing from the lists.
+fn Model.left(self) -> List<Listed> {
+  @listed.filter(entry => {
+    not @hidden.has(entry.video.creator)
+      and not @is_placed(entry.video)
+      and not @goes_backwards(entry.video)
+  })
 }
 
 fn is_earlier_episode(a: Video, b: Video) -> Bool {
@@ -82,7 +84,9 @@ fn Model.forbids(self, rule: Rule, video: Video) -> Bool {
 }
 
 fn Model.place_one(edit self) -> Ending? {
-  waiting = @listed.filter(entry => @is_waiting(entry.video))
+  left = @left()
+  waiting =
+    left.filter(entry => not left.any(other => is_earlier_episode(other.video, entry.video)))
   if waiting.is_empty() { return :exhausted }
 
   var allowed = waiting.filter(entry => not @rules.any(rule => @forbids(rule, entry.video)))
@@ -266,7 +270,21 @@ fn compare(scale: Scale, steps: Int) {
     session = if Sim.below(4) == 0 { Sim.below(newest + 1) } else { newest }
     if Sim.below(5) == 0 { refresh(edit state, edit service, session, scale, catalog) }
     use_session(edit state, edit service, session, scale)
+    if Sim.below(6) == 0 { unhide(edit state, edit service, session, scale) }
   }
+}
+
+// The creator may not be hidden, or may have been hidden just a step or two ago.
+fn unhide(edit state: State, edit service: Service, session: Size, scale: Scale) {
+  creator = scale.random_group()
+  if Sim.below(2) == 0 {
+    state.hide("{session}", creator)
+    service.sessions[session].hide(creator)
+    for _ in 0..Sim.below(3) { use_session(edit state, edit service, session, scale) }
+  }
+
+  state.unhide("{session}", creator)
+  service.sessions[session].unhide(creator)
 }
 
 // Some of the session's lists change first. The server may be asked twice, and the model only once.
