@@ -20,6 +20,20 @@ pub spec fn still_to_come(entries: [Candidate], feed: [Candidate]) -> List<Candi
   plan.first_described(entries).filter(entry => is_ahead(feed, entry.video))
 }
 
+// Whether the feed has served a later episode of this video's series, but not the video.
+spec fn is_skipped(feed: [Candidate], video: Video) -> Bool {
+  not is_placed(feed, video.id) and any entry in feed { is_earlier_episode(video, entry.video) }
+}
+
+// What stays pinned when this creator is unhidden.
+pub spec fn not_skipped(
+  candidates: [Candidate],
+  creator: Name,
+  feed: [Candidate],
+) -> List<Candidate> {
+  candidates.filter(each => not (each.video.creator == creator and is_skipped(feed, each.video)))
+}
+
 // How far a feed has got, going by each video's description when it was served.
 type Progress {
   served: Set<Str>,        // ids
@@ -80,7 +94,18 @@ pub fn renew(pinned: Plan, rankings: [Ranking], seen: Set<Name>, feed: [Candidat
 // A series may have gone on without this creator's episodes while they were hidden, and those would
 // now take it backwards. Returns the plan without them, or none if it has none.
 pub fn without_skipped(pinned: Plan, creator: Name, feed: [Candidate]) -> Plan? {
+  claim (result is none) == every each in pinned.candidates {
+    not (each.video.creator == creator and is_skipped(feed, each.video))
+  }
+
+  claim (result else pinned).candidates == not_skipped(pinned.candidates, creator, feed)
+  claim if result is some(smaller) { smaller == Plan { ..pinned, candidates: smaller.candidates } }
+
   progress = Progress(feed)
+  prove every video: Video {
+    progress.has_skipped(video, creator) == (video.creator == creator and is_skipped(feed, video))
+  }
+
   if not pinned.candidates.any(each => progress.has_skipped(each.video, creator)) { return none }
 
   candidates = pinned.candidates.filter(each => not progress.has_skipped(each.video, creator))

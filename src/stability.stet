@@ -33,8 +33,8 @@ pub fn page_sizes_dont_matter(
   my_page == your_page
 }
 
-// If the two have read as far as each other, they have the same feed. A refresh or a hide there
-// gives both the same plan and hides, so they start from the same feed again.
+// If the two have read as far as each other, they have the same feed. A refresh, a hide or an
+// unhide there gives both the same plan and hides, so they start from the same feed again.
 pub fn same_position_same_feed(
   plan: Plan,
   hidden: Set<Name>,

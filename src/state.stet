@@ -430,6 +430,26 @@ pub fn State.hide(edit self, id: Str, creator: Name) fails Problem {
 
 // Unhiding a creator who isn't hidden does nothing, so it's safe to repeat.
 pub fn State.unhide(edit self, id: Str, creator: Name) fails Problem {
+  claim identical(self, State { ..old self, sessions: @sessions, plans: @plans })
+  claim @sessions.differs_only_at(old @sessions, id) and @plans.differs_only_at(old @plans, id)
+  claim succeeds == ((old @sessions).row(id) is not none)
+  claim if not (old self).is_hidden(id, creator) { identical(self, old self) }
+
+  // This unhides the creator, and no others.
+  claim every name: Name {
+    @is_hidden(id, name) == (name != creator and (old self).is_hidden(id, name))
+  }
+
+  claim if (old self).is_hidden(id, creator) and (old self).is_valid() {
+    (old @plans).row(id) is some(was)
+      and @plans.row(id) is some(now)
+      and now == Plan { ..was, candidates: now.candidates }
+      and now.candidates == renewal.not_skipped(was.candidates, creator, @feed_of(id))
+  }
+
+  claim if (old self).is_valid() { @is_valid() }
+
+  prove if @is_valid() { @is_valid_at(id) }
   var session = @session(id)
   if not session.hidden.swap_remove(creator) { return }
 

@@ -116,10 +116,12 @@ fn run(edit state: State, edit tx: Tx, request: Request) -> Reply fails Problem 
     }
   }
 
-  // Only its own refresh changes what a session has pinned, or raises its counts.
+  // Only its own refresh or unhide changes what a session has pinned, and only a refresh its
+  // counts.
   claim every id: Text {
     if (old state).plan_of(id) is some(was) and state.plan_of(id) is some(now) and now != was {
-      request is :refresh(refresh) and refresh.session == id
+      (request is :refresh(refresh) and refresh.session == id)
+        or (request is :unhide(unhide) and unhide.session == id and now.forfeits == was.forfeits)
     }
   }
 
@@ -128,6 +130,18 @@ fn run(edit state: State, edit tx: Tx, request: Request) -> Reply fails Problem 
     every creator: Name {
       if state.is_hidden(id, creator) and not (old state).is_hidden(id, creator) {
         request is :hide(hide) and hide.session == id and hide.creator == creator
+      }
+    }
+  }
+
+  // While a session lasts, nothing undoes a hide but an unhide of that creator in that session.
+  claim every viewer: Name {
+    every id: Text {
+      every creator: Name {
+        if state.is_session_of(viewer, id) and (old state).is_hidden(id, creator) {
+          state.is_hidden(id, creator)
+            or (request is :unhide(unhide) and unhide.session == id and unhide.creator == creator)
+        }
       }
     }
   }

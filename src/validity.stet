@@ -106,3 +106,18 @@ spec fn State.adds_episodes_in_order(self, before: State) -> Bool {
     }
   }
 }
+
+// A hide that's undone at once leaves every session's plan, positions and hides as they were, and a
+// page depends on nothing else.
+pub fn undoing_leaves_no_trace(edit state: State, id: Str, creator: Name) fails Problem {
+  claim if (old state).is_valid() and not (old state).is_hidden(id, creator) {
+    identical(state.served, (old state).served) and every any_id: Text {
+      state.plan_of(any_id) == (old state).plan_of(any_id) and every name: Name {
+        state.is_hidden(any_id, name) == (old state).is_hidden(any_id, name)
+      }
+    }
+  }
+
+  state.hide(id, creator)
+  state.unhide(id, creator)
+}
