@@ -46,6 +46,15 @@ with running_server(STET_MEMORY="300M"):
     read_until(client, session, ids, 31_999)
     assert len(set(ids)) == 31_999
     assert client.call("page", session=session, cursor=31_999, size=1)["end"] == {"reason": "exhausted"}
+
+    # An unhide is never refused as session_full, and makes room for just one more hide.
+    last_page = client.call("page", session=session, cursor=31_899, size=100)
+    client.call("unhide", session=session, creator=longest("h0"))
+    client.call("hide", session=session, creator=longest(0))
+    assert refusal(client, "hide", session=session, creator=longest("h0")) == "session_full"
+    client.call("unhide", session=session, creator=longest(0))
+    assert client.call("page", session=session, cursor=31_899, size=100) == last_page
+
     client.call("commit", session=session, videos=ids)
     client.call("close", session=session)
     print("slowest requests, in seconds:", client.slowest)

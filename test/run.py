@@ -96,6 +96,8 @@ def largest_session():
     assert len(items[-1]["relaxed"]) == 8
     assert client.call("refresh", session=session) == {"reply": "refreshed", "position": 300, "left": 15_700}
     client.call("hide", session=session, creator=longest(2))
+    client.call("unhide", session=session, creator=longest(2))
+    assert client.call("page", session=session, cursor=200, size=100)["items"] == items
     client.call("close", session=session)
     print("slowest requests, in seconds:", client.slowest)
 
@@ -130,6 +132,37 @@ def fill_memory():
     for session in sessions:
         client.call("close", session=session)
     assert client.send(request)["reply"] == "opened"
+
+
+def unhide_when_full():
+    """Each unhide leaves out a skipped episode, so it saves the largest plan again with memory full."""
+    client = Client()
+    creators = ["skipped1", "skipped2"]
+    videos = [{"id": name, "creator": name, "episode": {"series": "s", "number": 1}} for name in creators]
+    videos.append({"id": "second", "creator": "other", "episode": {"series": "s", "number": 2}})
+    videos.append({"id": "third", "creator": creators[0], "episode": {"series": "s", "number": 3}})
+    videos += [longest_video(n) for n in range(len(videos), 2000)]
+    client.call("put_list", list="series", videos=videos)
+    sources = [{"list": "series", "share": 1000}] + [{"list": f"large{n}", "share": 1} for n in range(1, 8)]
+    request = json.dumps({"op": "open", "viewer": "fickle", "sources": sources})
+    sessions = []
+    while (reply := client.send(request))["reply"] == "opened":
+        sessions.append(reply["session"])
+        assert len(sessions) < 100
+    assert reply["code"] == "try_later" and sessions
+
+    def id_at(session, cursor):
+        return client.call("page", session=session, cursor=cursor, size=1)["items"][0]["video"]["id"]
+
+    for session in sessions:
+        for creator in creators:
+            client.call("hide", session=session, creator=creator)
+        assert id_at(session, 0) == "second"
+        for creator in creators:
+            client.call("unhide", session=session, creator=creator)
+        assert id_at(session, 1) == "third"
+    for session in sessions:
+        client.call("close", session=session)
 
 
 def refresh_often():
@@ -201,6 +234,7 @@ def main():
             rest, _ = client.read_all(client.open(f"viewer{viewer}", ["odd", "even"]), 100)
             assert sorted(rest) == sorted(ids[1::2])
         fill_memory()
+        unhide_when_full()
         server.terminate()
         assert server.wait(10) == 0
 
