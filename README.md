@@ -55,6 +55,21 @@ creator isn't hidden. Spacing may still block some of those.
 A refresh doesn't put off the session's expiry. After that, or `session_full`, commit what was shown
 and open another session.
 
+## Undoing a hide
+
+    ask '{"op":"hide","session":"'$session'","creator":"al"}'
+    ask '{"op":"unhide","session":"'$session'","creator":"al"}'
+
+After the unhide, a rewind shows al's served videos as they were. The unserved ones may come from the
+next unfilled position, at their old ranks, even if a refresh pinned them while al was hidden. If no
+position was filled in between, the feed is as if al had never been hidden.
+
+- **A series still never goes backwards.** If a later episode was served while al was hidden, al's
+  earlier ones are no longer pinned. Nothing waits for them, and a later session can serve them.
+- **Nothing else changes.** An unhide fills no position, takes in no new lists and touches no other
+  session. A list that had to wait catches up as usual.
+- **It's safe to repeat.** Unhiding a creator who isn't hidden succeeds and does nothing.
+
 ## The protocol
 
 Each request gets one reply, in order, once its change is on disk. The reply is `{"reply":"ok"}`
@@ -68,7 +83,8 @@ unless the table gives another.
 | `open` | `viewer`, `sources`, `rules` (optional) | Pins the lists as they are now, less what the viewer has committed. Replies `opened`, with a `session`. |
 | `page` | `session`, `cursor`, `size` | Replies `page`, with `items`, the `next` cursor, and `end` if the page is short. |
 | `refresh` | `session` | Pins the session's lists again, as they are now. Replies `refreshed`, with `position` and `left`. |
-| `hide` | `session`, `creator` | Leaves that creator out for the rest of the session, even if their videos only arrive later. |
+| `hide` | `session`, `creator` | Leaves that creator out of the session until they're unhidden, even if their videos only arrive later. |
+| `unhide` | `session`, `creator` | Undoes that creator's hide in that session, if there is one. |
 | `commit` | `session`, `videos` | Records the ids that were really shown, so that the viewer's later sessions and refreshes skip them. |
 | `close` | `session` | Ends a session, if it's there. Otherwise it ends 24 hours after it was opened. |
 
@@ -80,10 +96,10 @@ unless the table gives another.
   rule be relaxed.
 - **A cursor** is a position, counted from 0. To rewind, ask for an earlier one. It can't be past
   the furthest `next` that the session has given.
-- **An item** has `relaxed`, with the rules' names, if it breaks any. If its creator has since been
-  hidden, it's just `{"position":7,"hidden":true}`.
+- **An item** has `relaxed`, with the rules' names, if it breaks any. While its creator is hidden,
+  it's just `{"position":7,"hidden":true}`.
 - **The end** has the `reason` `exhausted`, or `blocked` with the required `rules` in the way. A feed
-  that had ended may go on after a refresh or a hide.
+  that had ended may go on after a refresh, a hide or an unhide.
 - **An error** is `{"reply":"error","code":…,"message":…}`, and src/problem.stet explains each code.
   The connection is closed after a failed sign-in, `not_json` or `too_long`, and after five idle
   minutes. Any request is safe to repeat, though a repeated `open` makes a second session, and a
@@ -94,9 +110,9 @@ fits, and that list gives its best one. The videos that it passes over keep thei
 fits, optional rules give way, the last listed first. If that isn't enough, the feed ends.
 
 An episode waits for every earlier one of its series that's now pinned and whose creator isn't
-hidden. From the moment that a creator is hidden, their unserved episodes count as missing from the
-session's lists. An episode that this frees keeps its rank, and competes for the next unfilled
-position as usual. Positions that were already served stay as they are.
+hidden. While a creator is hidden, their unserved episodes count as missing from the session's lists.
+An episode that this frees keeps its rank, and competes for the next unfilled position as usual.
+Positions that were already served stay as they are.
 
 A token may act for any viewer, and the connection isn't encrypted, so the server is for a video
 service's own programs, on a private network.
@@ -108,8 +124,9 @@ A name or an id has 1 to 64 bytes, a list up to 2,000 videos, a page 1 to 100, a
 1,000. A viewer's 101st open session closes their oldest.
 
 A session can be refreshed any number of times until it has served 16,000 positions. From then on a
-refresh gets `session_full`, though it can still page through what it has pinned. It may hide 16,000
-creators. Hiding a further one gets `session_full`, and repeating a hide still succeeds.
+refresh gets `session_full`, though it can still page through what it has pinned. It may have 16,000
+creators hidden at once. Hiding a further one gets `session_full`, and repeating a hide still
+succeeds. An unhide never gets `session_full`, and the creator no longer counts.
 
 Each session keeps its own copy of its lists in memory, about 300 KB for 1,500 videos, so close it
 when it's done. A refresh replaces that copy, and what it has served is on disk. When memory or the
@@ -119,7 +136,7 @@ only a hide adds to what's kept in memory.
 
 Requests run one at a time, so every client waits behind a slow one. The slowest that we found takes
 about 0.8 s: a page of 100, from 16,000 videos that each break 8 optional rules. The largest refresh
-takes about 0.1 s.
+or unhide takes about 0.1 s.
 
 ## What's proved
 
@@ -131,10 +148,10 @@ the store's word for what its tables do.
   often the session is refreshed.
 - No window of it, wherever it falls, has more of a creator or topic than a required rule allows.
 - An episode comes after every earlier one of its series that was pinned when its position was
-  filled, apart from those whose creator was already hidden.
+  filled, apart from those whose creator was hidden at the time.
 - No position has an episode numbered lower than one of its series at an earlier position.
 - While a session lasts, its viewer, expiry, sources, rules and served positions don't change, and
-  it never loses a hide.
+  no change takes away more than one hide.
 - A session that ends leaves nothing behind but its commits, and a commit is never forgotten.
 
 The last two are also checked on every change, and nothing is saved if one is broken. The first
@@ -148,7 +165,8 @@ that's already on disk.
   another viewer's session. It closes one of its own viewer's only if they have 100, and then the
   one with the lowest id, which the store makes the oldest.
 - No request ends a session but that `open` and its own `close`, and only `page` fills positions.
-  Only its own `refresh` changes what a session has pinned, or raises a count.
+  Only its own `refresh` or `unhide` changes what a session has pinned, and only that `refresh`
+  raises a count.
 - `refresh` succeeds exactly if the session exists, has served fewer than 16,000 positions, and its
   lists all exist. It pins what `open` would, less just the ids that the session has served and the
   episodes before a served one, and replies with the right `position` and `left`. It changes nothing
@@ -161,6 +179,12 @@ that's already on disk.
   creator is hidden, it has none of those. No position past the page is filled.
 - `hide` succeeds exactly if the session exists, and has hidden that creator or fewer than 16,000.
   It hides that creator in that session, and no others. No other request hides any.
+- `unhide` succeeds exactly if the session exists. It unhides that creator in that session, and no
+  others, and while a session lasts no other request undoes a hide. It unpins just that creator's
+  unserved episodes that are before a served one, and changes nothing else, so no served position
+  moves. If the creator wasn't hidden, it changes nothing at all.
+- Hiding a creator who wasn't hidden, and unhiding them at once, leaves every session's pinned videos,
+  counts, positions and hides as they were. With a rewind or a refresh in between, that's only tested.
 - `commit` succeeds exactly if the session exists and has served every video named. It then records
   just those, for that session's viewer. No other request records any.
 
@@ -175,12 +199,13 @@ that's already on disk.
 - The feed ends only if no video could come next. It's called `blocked` exactly when some video is
   held back by required rules alone, and then it names just the required rules that hold one back.
 - It's called `exhausted` only if it has served every pinned video whose creator isn't hidden.
-- Between one hide or refresh and the next, a page is the same whatever pages and rewinds came before
-  it. So is the feed up to any position, which is all that a refresh there takes from them.
+- Between one hide, unhide or refresh and the next, a page is the same whatever pages and rewinds came
+  before it. So is the feed up to any position, which is all that a refresh or an unhide there takes
+  from them.
 
 **The rest is only tested.** That includes reading a request, passing its fields to the right
 operation and writing the reply. It also includes sign-in, which code a refusal gets, that expiry runs
 on time and ends only the sessions that are due, that `close` and a 101st `open` do end one, clients
 that race, crashes, disk faults, low memory, that refreshes don't add up in memory, and the largest
 requests. As a check on the claims' own wording, generated sessions of several viewers, with
-refreshes and hides, are compared with a slow model.
+refreshes, hides and unhides, are compared with a slow model.

@@ -1,4 +1,4 @@
-// What a session pins when it's opened. Only a refresh replaces a plan (renewal.stet).
+// What a session pins when it's opened. Only a refresh or an unhide changes it (renewal.stet).
 import ./spacing { Rules }
 import ./video { Name, Ranking, Video }
 
