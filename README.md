@@ -140,72 +140,85 @@ or unhide takes about 0.1 s.
 
 ## What's proved
 
-The proofs are about calls that return, so they don't rule out a panic or a slow reply. They take
-the store's word for what its tables do.
+The proofs are about calls that return. They don't rule out a panic, a slow reply, or a request that's
+stopped for lack of memory, which [REVIEWS.md](REVIEWS.md) shows can happen even to a `close`. They
+take the store's word for what its tables do, and that its session ids come in order. They start from
+an empty store, and nothing checks that data which is already on disk keeps these rules.
+
+Some words that are used below:
+- A video's *creator*, topic and episode are those of its first description in the session's lists.
+  Once it's served, they stay as they were then.
+- A *passed* episode is an unserved one that's numbered lower than one of its series that the session
+  has served.
+- A source's *count* is how many positions it has filled, plus any turns that a refresh wrote off.
+  Its next video is *due* at (count + 1/2) / share.
 
 **Of the saved data, for every request and for expiry:**
-- Each position gets a video that its session had pinned at the time. No video comes twice, however
-  often the session is refreshed.
-- No window of it, wherever it falls, has more of a creator or topic than a required rule allows.
+- Each position gets a video that its session had pinned at the time. No video comes twice in a
+  session, however often it's refreshed.
+- No run of positions has more of a creator or topic than a required rule allows. Positions that a
+  hide has emptied still count, so a client that skips them may show videos closer together.
 - An episode comes after every earlier one of its series that was pinned when its position was
   filled, apart from those whose creator was hidden at the time.
-- No position has an episode numbered lower than one of its series at an earlier position.
+- Within a session, a series never goes back to a lower episode number.
 - While a session lasts, its viewer, expiry, sources, rules and served positions don't change, and
   no change takes away more than one hide.
 - A session that ends leaves nothing behind but its commits, and a commit is never forgotten.
 
-The last two are also checked on every change, and nothing is saved if one is broken. The first
-four are true of an empty store, and every change keeps them true, but nothing checks the data
-that's already on disk.
+The last two are also checked on every change, and nothing is saved if one is broken.
 
 **Of each operation on that data,** if the server has room for it and can save it:
 - A list is what was last put under its name, until it's removed. No other request changes it.
-- `open` succeeds exactly if its lists exist. It pins their videos in rank order, less those that
-  its own viewer has committed and no others, each with its id's first description. It never closes
-  another viewer's session. It closes one of its own viewer's only if they have 100, and then the
-  one with the lowest id, which the store makes the oldest.
-- No request ends a session but that `open` and its own `close`, and only `page` fills positions.
-  Only its own `refresh` or `unhide` changes what a session has pinned, and only that `refresh`
-  raises a count.
+- `open` succeeds exactly if its lists exist. It pins their videos in rank order, less just those that
+  its own viewer has committed. It closes a session only if that viewer has 100, and then only their
+  oldest.
+- The only other request that ends a session is its own `close`, and only `page` fills positions. Only
+  the session's own `refresh` or `unhide` changes what it has pinned, and only its `refresh` writes
+  off turns.
 - `refresh` succeeds exactly if the session exists, has served fewer than 16,000 positions, and its
-  lists all exist. It pins what `open` would, less just the ids that the session has served and the
-  episodes before a served one, and replies with the right `position` and `left`. It changes nothing
-  but that session's pinned videos and counts.
-- `refresh` raises each count just enough that its source is due no earlier than any position was
-  filled. After it, no source is behind another by more than rounding explains. One that already
-  wasn't keeps its count, so repeating a refresh raises none.
+  lists all exist. It pins what `open` would, less just the served videos and the passed episodes, and
+  replies with the right `position` and `left`. It changes nothing but that session's pinned videos
+  and counts.
+- `refresh` writes off just enough turns that no source is behind another by more than rounding
+  explains, which is half a video each. A source that wasn't that far behind loses none, so repeating
+  a refresh at once writes off no more.
 - `page` succeeds exactly if the session exists and the cursor isn't past what it has served. Each
   item has that position's saved video and list, and names exactly the rules that it breaks. If its
   creator is hidden, it has none of those. No position past the page is filled.
-- `hide` succeeds exactly if the session exists, and has hidden that creator or fewer than 16,000.
-  It hides that creator in that session, and no others. No other request hides any.
-- `unhide` succeeds exactly if the session exists. It unhides that creator in that session, and no
-  others, and while a session lasts no other request undoes a hide. It unpins just that creator's
-  unserved episodes that are before a served one, and changes nothing else, so no served position
-  moves. If the creator wasn't hidden, it changes nothing at all.
+- `hide` succeeds exactly if the session exists, and either that creator is already hidden or fewer
+  than 16,000 are. It hides just that creator, in just that session. No other request hides anyone.
+- `unhide` succeeds exactly if the session exists. It unhides just that creator, in just that session,
+  and no other request undoes a hide while the session lasts. It unpins that creator's passed episodes
+  and changes nothing else, so no served position moves. If the creator wasn't hidden, it changes
+  nothing at all.
 - Hiding a creator who wasn't hidden, and unhiding them at once, leaves every session's pinned videos,
   counts, positions and hides as they were. With a rewind or a refresh in between, that's only tested.
 - `commit` succeeds exactly if the session exists and has served every video named. It then records
   just those, for that session's viewer. No other request records any.
 
 **Of each position that `page` fills:**
-- No video waits for a hidden creator's episode, any more than if it weren't listed.
+- No video waits for a hidden creator's episode.
 - An optional rule is broken only if no video that could come next keeps every rule. A rule is kept
   ahead of all those listed after it.
-- Among the videos that do equally well by the rules, it goes to the source that's due soonest by
-  its share, then to the source named first, and then to the best rank.
-- So with the same creators hidden throughout, a source that has had a video that fits ever since the
-  lists were pinned is never behind another by more than rounding explains, which is half a video each.
+- Among the videos that do equally well by the rules, the position goes to the source that's due
+  soonest, then to the source named first, and then to the best rank.
+- So a source is never behind another by more than rounding explains, as long as it has had a video
+  that fits at every position since the last `open` or `refresh`, with no hide or unhide along the way.
+  One that did have to wait may take many positions in a row to catch up.
 - The feed ends only if no video could come next. It's called `blocked` exactly when some video is
   held back by required rules alone, and then it names just the required rules that hold one back.
-- It's called `exhausted` only if it has served every pinned video whose creator isn't hidden.
-- Between one hide, unhide or refresh and the next, a page is the same whatever pages and rewinds came
-  before it. So is the feed up to any position, which is all that a refresh or an unhide there takes
-  from them.
+- It's called `exhausted` only if it has served every pinned video whose creator isn't hidden. That
+  leaves out the passed episodes that a refresh or an unhide unpinned.
+- Between one hide, unhide or refresh and the next, page sizes and rewinds don't change the feed. So
+  the next one starts from the same feed, if it comes once the same number of positions are filled.
 
-**The rest is only tested.** That includes reading a request, passing its fields to the right
-operation and writing the reply. It also includes sign-in, which code a refusal gets, that expiry runs
-on time and ends only the sessions that are due, that `close` and a 101st `open` do end one, clients
-that race, crashes, disk faults, low memory, that refreshes don't add up in memory, and the largest
-requests. As a check on the claims' own wording, generated sessions of several viewers, with
-refreshes, hides and unhides, are compared with a slow model.
+**The rest is only tested.** That includes:
+- reading a request, passing its fields to the right operation, and writing the reply
+- sign-in, and which code a refusal gets
+- that expiry runs on time and ends only the sessions that are due, and that `close` and a 101st `open`
+  do end one
+- clients that race, crashes, disk faults and the largest requests
+- low memory, and that refreshes don't add up in memory
+
+As a check on the claims' own wording, generated sessions of several viewers, with refreshes, hides
+and unhides, are compared with a slow model.
