@@ -1,11 +1,7 @@
 # Notes
 
 ## Open questions about the spec
-- **Should an unhide bring back an episode that its series has passed?** Say that I hide al, am
-  served bo's episode 2, and unhide al, whose episode 1 is unserved. The ticket lets al's unserved
-  videos come again, but rule 12 says that a series never goes backwards. The ticket doesn't name that
-  rule, so it's kept: the unhide unpins episode 1, as a refresh would. Nothing waits for it, and the
-  feed can be `exhausted` without it. A later session can still serve it. Rules 7 and 9 now say so.
+None.
 
 ## What must always hold
 1. No video appears twice in a session, however often it's refreshed.
@@ -55,6 +51,8 @@
 - A hide lasts for its session alone, so a service that wants more repeats it in the next.
 - Every name that's now hidden counts toward its session's 16,000, whether or not any video has it.
 - After an unhide, later episodes wait for that creator's again, unless the series has passed them.
+- An unhide doesn't bring back an episode that its series has passed, and nothing waits for that
+  episode. The feed can be `exhausted` without it, and a later session can still serve it.
 - Builds from before `refresh` didn't save a hide of a creator who had no pinned video. In a session
   that one of them saved, such a hide has to be repeated before a refresh.
 - Spacing counts positions, including those that a hide has emptied. A client that skips them may

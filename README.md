@@ -67,7 +67,8 @@ position was filled in between, the feed is as if al had never been hidden.
 - **A series still never goes backwards.** If a later episode was served while al was hidden, al's
   earlier ones are no longer pinned. Nothing waits for them, and a later session can serve them.
 - **Nothing else changes.** An unhide fills no position, takes in no new lists and touches no other
-  session. A list that had to wait catches up as usual.
+  session. A list that had to wait catches up as usual, which can give it many positions in a row.
+  A refresh after the unhide stops it from catching up in one long run.
 - **It's safe to repeat.** Unhiding a creator who isn't hidden succeeds and does nothing.
 
 ## The protocol
@@ -102,8 +103,9 @@ unless the table gives another.
   that had ended may go on after a refresh, a hide or an unhide.
 - **An error** is `{"reply":"error","code":…,"message":…}`, and src/problem.stet explains each code.
   The connection is closed after a failed sign-in, `not_json` or `too_long`, and after five idle
-  minutes. Any request is safe to repeat, though a repeated `open` makes a second session, and a
-  repeated `refresh` takes in whatever has changed since.
+  minutes. A request that meets damaged data on disk can lose its connection, with no reply. Any
+  request is safe to repeat, though a repeated `open` makes a second session, and a repeated `refresh`
+  takes in whatever has changed since.
 
 Each position goes to the list that's furthest behind its share, among those with a video that
 fits, and that list gives its best one. The videos that it passes over keep their rank. If nothing
