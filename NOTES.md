@@ -31,6 +31,9 @@ None.
 14. The memory that a session uses doesn't grow with the number of its refreshes.
 15. If I hide a creator, and unhide them before another position is filled, my feed is as if I had
     never hidden them.
+16. However other clients have filled memory, I can page, rewind, commit, unhide and close my open
+    session, and it expires on time, also after a restart. A hide is refused for lack of memory only
+    once hides have used up their own room.
 
 ## Other rules that a user would notice
 - A source's count rises by one for each position that it fills, and its next video is due at

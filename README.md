@@ -130,15 +130,25 @@ refresh gets `session_full`, though it can still page through what it has pinned
 creators hidden at once. Hiding a further one gets `session_full`, and repeating a hide still
 succeeds. An unhide never gets `session_full`, and the creator no longer counts.
 
-Each session keeps its own copy of its lists in memory, about 300 KB for 1,500 videos, so close it
-when it's done. A refresh replaces that copy, and what it has served is on disk. When memory or the
-disk is full, a request that adds data there gets `try_later`. As memory runs short, new lists,
-sessions and refreshes are refused first, so that open sessions can go on. Of their other requests,
-only a hide adds to what's kept in memory.
-
 Requests run one at a time, so every client waits behind a slow one. The slowest that we found takes
 about 0.8 s: a page of 100, from 16,000 videos that each break 8 optional rules. The largest refresh
 or unhide takes about 0.1 s.
+
+### Memory
+
+The limit is `STET_MEMORY`, or else the container's or the machine's. Each session keeps its own copy
+of its lists in memory, about 300 KB for 1,500 videos and 6 MB at most, so close it when it's done. A
+refresh replaces that copy. What it has served and committed is on disk, which the server caches.
+When the disk is full, a request that adds data there gets `try_later`.
+
+- **New lists, sessions and refreshes get `try_later` first,** once lists, sessions and hides take
+  half of the limit, less 22 MB. That's about 21 of the largest sessions at 300M. It comes sooner if
+  the caches and connections take over a tenth of the limit.
+- **Hides can still take 2% of the limit** between them, which is about 49,000 at 300M. Past that,
+  a new hide gets `try_later` whenever a new session would.
+- **The rest is kept for open sessions,** to be paged, rewound, committed, unhidden, closed and expired.
+- **A folder may need a higher limit until its sessions end,** if it was filled under a higher one, or
+  by a build from before these limits.
 
 ## What's proved
 

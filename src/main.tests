@@ -414,6 +414,19 @@ test "an open session needs no more memory to be read, committed or closed" (ste
   })
 }
 
+test "a session expires on time when memory is short, also after a restart" {
+  with_server(() => {
+    put_all("a1")
+    session = open()
+    runtime.simulate_memory_shortage(true)
+    move_clock(24h - 1m)
+    restart()
+    expect ids_in(send("a", page_request(session, 0, 1))) == "a1"
+    wait(1m + 5s)
+    expect is_error(send("a", page_request(session, 0, 1)), "unknown_session")
+  })
+}
+
 test "a viewer's 101st session closes their oldest, even after the clock is set back" {
   with_server(() => {
     put_all("a1")

@@ -19,16 +19,40 @@ const max_sessions_per_viewer = 100
 const max_hidden_creators = 16_000
 const full_feed_size = 16_000  // A session that has served this many can't be refreshed.
 
+// About how many bytes of memory each takes, apart from any videos.
+const list_size = 200
+const session_size = 500
+const hide_size = 128
+
+const total = 0  // An index that only adds up an amount has just this key.
+
 data RankedList { videos: Ranking }
+
+data ListIndexes { bytes: store.Index<Int> }
+
+ListIndexes is store.Indexes<Name, RankedList> {
+  fn add_keys(edit self, _name: Name, list: RankedList) {
+    @bytes.add_amount(total, list_size + list.videos.sum(each => each.memory_size()))
+  }
+}
+
+data PlanIndexes { bytes: store.Index<Int> }
+
+PlanIndexes is store.Indexes<Text, Plan> {
+  fn add_keys(edit self, _id: Text, pinned: Plan) {
+    @bytes.add_amount(total, session_size + pinned.candidates.sum(each => each.video.memory_size()))
+  }
+}
 
 data Session { viewer: Name, expires: Moment, hidden: Set<Name> = Set() }
 
-data SessionIndexes { expiry: store.Due, by_viewer: store.Index<Name> }
+data SessionIndexes { expiry: store.Due, by_viewer: store.Index<Name>, hides: store.Index<Int> }
 
 SessionIndexes is store.Indexes<Text, Session> {
   fn add_keys(edit self, _id: Text, session: Session) {
     @expiry.add(session.expires)
     @by_viewer.add(session.viewer)
+    @hides.add_amount(total, session.hidden.size)
   }
 }
 
@@ -39,9 +63,9 @@ data Seen {}
 // A session's plan and feed are kept apart from it, since a change rewrites a whole row. What grows
 // as a session is read is on disk, so that it can go on when memory is too short for a new one.
 pub type State {
-  lists: store.Table<Name, RankedList> = store.Table(),
+  lists: store.Table<Name, RankedList, store.InMemory, ListIndexes> = store.Table(),
   sessions: store.Table<Text, Session, store.InMemory, SessionIndexes> = store.Table(),
-  plans: store.Table<Text, Plan> = store.Table(),
+  plans: store.Table<Text, Plan, store.InMemory, PlanIndexes> = store.Table(),
   served: Positions = store.Table(),                                    // by session and position
   seen: store.Table<(Name, Name), Seen, store.OnDisk> = store.Table(),  // by viewer and video
 }
@@ -119,6 +143,13 @@ pub State is saved_state.Stored {
     }
   }
 }
+
+// About how many bytes of memory the lists and sessions take, with their hides.
+pub fn State.memory_size(self) -> Int {
+  @lists.sum_by(it => it.bytes, total) + @plans.sum_by(it => it.bytes, total) + @hides_size()
+}
+
+pub fn State.hides_size(self) -> Int { hide_size * @sessions.sum_by(it => it.hides, total) }
 
 pub spec fn State.list_named(self, name: Name) -> Ranking? { @lists.row(name)?.videos }
 

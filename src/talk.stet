@@ -8,14 +8,16 @@ import server/config
 import server/listener
 import server/rules
 import server/saved_state { Tx }
+import ./memory { Room }
 import ./problem { Problem }
 import ./protocol { Greeting, Opened, Reply, Request }
 import ./state { State, database }
 import ./video { Name }
 
 const max_greeting_size = 1_024
-const max_line_size = 4 << 20       // The longest list fits, even if its names are all escapes.
-const largest_open_size = 32 << 20  // The memory that it takes to pin and save the most videos.
+const max_line_size = 4 << 20  // The longest list fits, even if its names are all escapes.
+
+const memory_is_short = Problem { code: :try_later, message: "memory is short" }
 
 pub const options: listener.Options = listener.Options {
   idle_timeout: 5m,
@@ -58,15 +60,10 @@ fn sign_in(socket: net.Conn, line: [u8], tokens: config.Tokens) fails Problem {
 }
 
 fn respond(request: Request) -> Reply fails Problem {
-  // New lists and plans are refused early, which leaves room for the open sessions to go on.
-  adds_videos = request is :put_list(_) | :open(_) | :refresh(_)
-  if adds_videos and not config.has_memory_for_growth(largest_open_size) {
-    fail Problem { code: :try_later, message: "memory is short" }
-  }
-
+  room = memory.room(database.state().memory_size())
   database.change(
     rules.no_caller(),
-    (state, tx) => run(edit state, edit tx, request),
+    (state, tx) => run_within(room, edit state, edit tx, request),
   ) catch error.Error(e) {
     Log.line("can't save a change: {e}")
     if e.had_no_effect() {
@@ -75,6 +72,18 @@ fn respond(request: Request) -> Reply fails Problem {
 
     fail Problem { code: :unconfirmed, message: "the change may have been saved" }
   }
+}
+
+// Refuses what would add to a full State, which leaves room for the open sessions to go on. This is
+// part of the change, so that requests which arrive together can't all take the same room.
+fn run_within(room: Room, edit state: State, edit tx: Tx, request: Request) -> Reply fails Problem {
+  is_full = state.memory_size() >= room.shared
+  if is_full and request is :put_list(_) | :open(_) | :refresh(_) { fail memory_is_short }
+
+  hides_allowed = max(state.hides_size(), room.hides)
+  reply = run(edit state, edit tx, request)
+  if is_full and state.hides_size() > hides_allowed { fail memory_is_short }
+  reply
 }
 
 // Edits a draft of the State, which is discarded if the request is refused.
