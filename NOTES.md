@@ -34,6 +34,8 @@ None.
 16. However other clients have filled memory, I can page, rewind, commit, unhide and close my open
     session, and it expires on time, also after a restart. A hide is refused for lack of memory only
     once hides have used up their own room.
+17. A shortage of memory never leaves my request without a reply, however many arrive together. If
+    the reply is `try_later`, nothing was changed.
 
 ## Other rules that a user would notice
 - A source's count rises by one for each position that it fills, and its next video is due at

@@ -147,6 +147,11 @@ When the disk is full, a request that adds data there gets `try_later`.
 - **Hides can still take 2% of the limit** between them, which is about 49,000 at 300M. Past that,
   a new hide gets `try_later` whenever a new session would.
 - **The rest is kept for open sessions,** to be paged, rewound, committed, unhidden, closed and expired.
+- **Requests that arrive together take turns** if there isn't memory for them all. Lines of over 8 KB
+  are then read one at a time, and each that stalls can hold up the other long ones for 30 s.
+- **There may be 8 connections for each MB of the limit,** so 2,400 at 300M. Another gets `try_later`.
+- **A request that runs out of memory all the same gets `try_later`,** or `unconfirmed` if it had
+  begun to save.
 - **A folder may need a higher limit until its sessions end,** if it was filled under a higher one, or
   by a build from before these limits.
 

@@ -672,3 +672,58 @@ test "whatever fails, an unhide is saved whole or not at all, and a confirmed on
     }
   })
 }
+
+// ## Long lines
+
+// Signs in, and sends 20 KB of a request that never ends.
+fn stall(connection: Str) {
+  sign_in(connection)
+  expect write_bytes(connection, " ".repeat(20_000), 1s).bytes().is_empty()
+}
+
+test "a long line is read whole, whether or not memory is short" {
+  with_server(() => {
+    put_all("a1")
+    session = open()
+    expect read_to_end(session, 0, 1) == "a1"
+    runtime.simulate_memory_shortage(each(false, true))
+    for size in [8_191, 8_192, 8_193, 16_384, 100_000] {
+      expect send("a", commit_request(session, ["a1"]).pad_end(size)) == ok
+    }
+  })
+}
+
+test "with memory to spare, a long line doesn't wait for one that has stalled" {
+  with_server(() => {
+    stall("b")
+    expect send("a", put_news.pad_end(100_000)) == ok
+  })
+}
+
+test "when memory is short, only long lines wait for stalled ones, and they still get a reply" {
+  with_server(() => {
+    put_all("a1")
+    session = open()
+    sign_in("long")
+    runtime.simulate_memory_shortage(true)
+    for connection in ["b", "c"] { stall(connection) }
+
+    expect write_bytes("long", " ".repeat(20_000), 1s).bytes().is_empty()
+    expect read_to_end(session, 0, 1) == "a1"
+
+    // Each stalled line is given 30 s, and so is this one, from when its turn comes.
+    wait(70s)
+    expect send("long", commit_request(session, ["a1"])) == ok
+    for connection in ["b", "c"] { expect write_bytes(connection, "", 1s).is_closed() }
+  })
+}
+
+test "a long line has 30 s in all to arrive" {
+  with_server(() => {
+    for _ in 0..2 {
+      expect not write_bytes("a", " ".repeat(20_000), 12s).is_closed()
+    }
+
+    expect write_bytes("a", " ".repeat(40_000), 12s).is_closed()
+  })
+}

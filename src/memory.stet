@@ -4,15 +4,24 @@
 // sessions get less than half. The rest is for the store's caches, which grow as sessions are read,
 // and for the requests themselves.
 import runtime
+import serving { Split }
+import server/slots
 
 // With this held back, even a small limit leaves room for a large request.
 const margin = 22 << 20
+
+// The most that a change needs while it runs, which the store lets only one do at a time. The
+// largest are a close of the longest session, and a commit of all that it has served.
+const largest_change_size = 40 << 20
 
 // Only a test has no limit.
 fn limit() -> Int { runtime.read(:memory_limit) else (1 << 50) }
 
 // What outlasts a request, which is mostly the State and the store's caches.
 fn long_lived() -> Int { runtime.read(:memory_long_lived) else 0 }
+
+// The runtime's figure is a sample, so it may be behind the other.
+fn in_use() -> Int { max(runtime.read(:memory) else 0, long_lived()) }
 
 // Both are in bytes, as `State.memory_size` counts them.
 pub data Room {
@@ -26,4 +35,25 @@ pub fn room(state_size: Int) -> Room {
   left_for_state = limit() / 2 - margin - min(state_size, long_lived())
   left_with_caches = limit() / 5 * 3 - margin - long_lived()
   Room { shared: state_size + min(left_for_state, left_with_caches), hides: limit() / 50 }
+}
+
+// How much the requests at one stage may hold between them. It's a small part of what's spare,
+// since there are three stages, and the State may grow while they wait.
+fn allowance() -> Size {
+  max(Split.large.of(limit()) - largest_change_size - long_lived(), 0) / 4
+}
+
+// Whether the connections hold so little that they can all go on reading.
+pub fn is_ample() -> Bool { in_use() - long_lived() < allowance() }
+
+// Whether a connection could take this much now, without the runtime stopping it.
+pub fn can_take(bytes: Size) -> Bool {
+  in_use() + bytes < Split.large.of(limit()) or bytes < (Split.calls.of(limit()) - in_use()) / 8
+}
+
+// Runs `f`, which holds up to `bytes`, once that fits beside the others at its stage, or it's alone
+// there. Returns none, without running it, if the server is stopping.
+pub fn in_turn<R, E>(stage: Str, bytes: Size, f: fn() -> R fails E) -> R? fails E {
+  // A call that's larger than the slots' maximum would run alone too, but is slow to get its turn.
+  slots.run_when_free_by_size(stage, bytes, max(allowance(), bytes), forever, f)
 }
