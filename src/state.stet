@@ -24,6 +24,9 @@ const list_size = 200
 const session_size = 500
 const hide_size = 128
 
+// No session counts as less. A small one then needs no index entry, which would add a tenth to it.
+const least_session_size = 3_000
+
 const total = 0  // An index that only adds up an amount has just this key.
 
 data RankedList { videos: Ranking }
@@ -36,11 +39,12 @@ ListIndexes is store.Indexes<Name, RankedList> {
   }
 }
 
-data PlanIndexes { bytes: store.Index<Int> }
+data PlanIndexes { extra_bytes: store.Index<Int> }
 
 PlanIndexes is store.Indexes<Text, Plan> {
   fn add_keys(edit self, _id: Text, pinned: Plan) {
-    @bytes.add_amount(total, session_size + pinned.candidates.sum(each => each.video.memory_size()))
+    size = session_size + pinned.candidates.sum(each => each.video.memory_size())
+    if size > least_session_size { @extra_bytes.add_amount(total, size - least_session_size) }
   }
 }
 
@@ -52,7 +56,7 @@ SessionIndexes is store.Indexes<Text, Session> {
   fn add_keys(edit self, _id: Text, session: Session) {
     @expiry.add(session.expires)
     @by_viewer.add(session.viewer)
-    @hides.add_amount(total, session.hidden.size)
+    if not session.hidden.is_empty() { @hides.add_amount(total, session.hidden.size) }
   }
 }
 
@@ -146,7 +150,8 @@ pub State is saved_state.Stored {
 
 // About how many bytes of memory the lists and sessions take, with their hides.
 pub fn State.memory_size(self) -> Int {
-  @lists.sum_by(it => it.bytes, total) + @plans.sum_by(it => it.bytes, total) + @hides_size()
+  plans = least_session_size * @plans.size() + @plans.sum_by(it => it.extra_bytes, total)
+  @lists.sum_by(it => it.bytes, total) + plans + @hides_size()
 }
 
 pub fn State.hides_size(self) -> Int { hide_size * @sessions.sum_by(it => it.hides, total) }

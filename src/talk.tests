@@ -63,10 +63,15 @@ test "the other requests need no room, and add nothing" {
   expect state.memory_size() <= before
 }
 
-test "all of the room comes back" {
+test "videos count in a list and again in a session, and all of the room comes back" {
   var state = with_session()
-  state.hide("s", "b")
+  before = state.memory_size()
+  state.put_list("all", samples.ranking(List.filled_by(100, n => "v{n}").join(" ")))
+  with_list = state.memory_size()
   _ = state.refresh("s")
+  expect before + 10_000 < with_list and with_list + 10_000 < state.memory_size()
+
+  state.hide("s", "b")
   state.close("s")
   state.remove_list("all")
   expect state.memory_size() == 0
