@@ -8,6 +8,7 @@ import sys
 from pathlib import Path
 
 sys.path.append(str(Path(__file__).resolve().parent.parent / "test"))
+from pressure import hide_until_refused, open_small_sessions, read_and_commit
 from run import SLOWEST_RULES, Client, longest, put_largest_lists, running_server
 
 
@@ -41,8 +42,7 @@ with running_server(STET_MEMORY="300M"):
     assert refusal(client, "refresh", session=session) == "session_full"
 
     # The session has to go on while others take all the room that there is.
-    sources = [{"list": name, "share": 1} for name in lists]
-    assert any(refusal(client, "open", viewer="greedy", sources=sources) == "try_later" for _ in range(100))
+    others = open_small_sessions(client)
     read_until(client, session, ids, 31_999)
     assert len(set(ids)) == 31_999
     assert client.call("page", session=session, cursor=31_999, size=1)["end"] == {"reason": "exhausted"}
@@ -55,6 +55,12 @@ with running_server(STET_MEMORY="300M"):
     client.call("unhide", session=session, creator=longest(0))
     assert client.call("page", session=session, cursor=31_899, size=100) == last_page
 
+    # The largest requests come last, once the others have used up the hides' room and filled the caches.
+    hide_until_refused(client, others)
+    for other in others:
+        read_and_commit(client, other, 1000)
+    assert client.call("page", session=session, cursor=31_899, size=100) == last_page
+    client.call("unhide", session=session, creator=longest("h1"))
     client.call("commit", session=session, videos=ids)
     client.call("close", session=session)
     print("slowest requests, in seconds:", client.slowest)

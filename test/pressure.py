@@ -101,16 +101,8 @@ def read_and_commit(client, session, count):
         client.call("commit", session=session, videos=ids_at(client, session, cursor, 100))
 
 
-def hide_after_reading(least_sessions):
-    """Fills the server with sessions, and reads and commits them all. Each can still hide."""
-    client = Client()
+def open_small_sessions(client):
+    """Fills the server with sessions of 1,000 videos, and returns them."""
     videos = [{"id": longest(n), "creator": longest(n % 3), "topic": longest(n % 2)} for n in range(1000)]
     client.call("put_list", list="all", videos=videos)
-    sessions = open_until_refused(client, ["all"])
-    assert len(sessions) >= least_sessions, len(sessions)
-    for session in sessions:
-        read_and_commit(client, session, 1000)
-    for session in sessions:
-        assert len(ids_at(client, session, 0, 10)) == 10
-    for session in sessions:
-        client.call("hide", session=session, creator=longest(1))
+    return open_until_refused(client, ["all"])
