@@ -727,3 +727,24 @@ test "a long line has 30 s in all to arrive" {
     expect write_bytes("a", " ".repeat(40_000), 12s).is_closed()
   })
 }
+
+// ## Rules' names
+
+test "two rules can't have one name, and names are compared byte for byte" {
+  with_server(() => {
+    videos = `[{"id":"a1","creator":"al","topic":"news"},{"id":"a2","creator":"al","topic":"news"}]`
+    expect send("a", `{"op":"put_list","list":"x","videos":` + videos + `}`) == ok
+    request = `{"op":"open","viewer":"ann","sources":[{"list":"x","share":1}],"rules":[`
+      + `{"name":"gap","per":"creator","max":1,"window":2,"optional":true},`
+      + `{"name":"SECOND","per":"topic","max":1,"window":2,"optional":true}]}`
+
+    refusal = send("a", request.replace("SECOND", "gap"))
+    expect is_error(refusal, "bad_request")
+    expect json.parse(refusal).at("message").text().contains("gap")
+
+    session: Text = json.parse(send("a", request.replace("SECOND", "Gap"))).at("session").text()
+    page = send("a", page_request(session, 0, 10))
+    expect ids_in(page) == "a1 a2" and page.count("relaxed") == 1
+    expect page.contains(`"relaxed":["gap","Gap"]}],"next":2`)
+  })
+}
