@@ -46,6 +46,8 @@ pub data Opened { session: Text }
 
 // An unknown field is refused, so that a misspelled one can't silently take its default.
 pub fn parse(line: [u8]) -> Request fails Problem {
+  claim if succeeds and result is :open(open) { spacing.has_unique_names(open.rules) }
+
   json.decode_strict<Request>(line) catch e {
     any_json = json.Options { allow_duplicates: true, keep_deeper_raw: true }
     _ = json.parse_with(line, any_json) catch _ { fail Problem { code: :not_json, message: "{e}" } }

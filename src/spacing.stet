@@ -21,6 +21,14 @@ pub data Rule {
 
 pub type Rules = List<Rule> where it.size <= max_rules
 
+// A reply only gives a rule's name. This isn't part of the type, since sessions that were saved
+// before it was required may have two rules of one name.
+pub spec fn has_unique_names(rules: [Rule]) -> Bool {
+  every later in 0..rules.size {
+    every earlier in 0..later { rules[earlier].name != rules[later].name }
+  }
+}
+
 // Whether the rule counts this video toward the creator or topic `group`.
 pub spec fn Rule.counts(self, video: Video, group: Str) -> Bool {
   belongs = match @per {
