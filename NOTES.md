@@ -36,6 +36,7 @@ None.
     once hides have used up their own room.
 17. A shortage of memory never leaves my request without a reply, however many arrive together. If
     the reply is `try_later`, nothing was changed.
+18. In a new session, a rule's name stands for just one rule.
 
 ## Other rules that a user would notice
 - A source's count rises by one for each position that it fills, and its next video is due at
@@ -48,7 +49,8 @@ None.
   as an earlier episode.
 - A served video counts as it was described when it was served, for spacing, for hides and for how
   far its series has got. It counts even while its creator is hidden.
-- A list that's named twice counts as two sources, each with its own share. Rules may share a name.
+- A list that's named twice counts as two sources, each with its own share.
+- A session that an older build opened may have two rules of one name, and goes on as it did.
 - The blend doesn't look ahead, so it may end as blocked where another order would have fitted more.
 - A topic rule doesn't count a video that has no topic, though that video takes up a position.
 - An episode doesn't wait for one that's missing from the session's lists, was committed before they

@@ -94,7 +94,7 @@ unless the table gives another.
 - **A source** has a `list`, and a `share` of the feed relative to the other sources.
 - **A rule** has a `name`, and allows at most `max` videos `per` `"creator"` or `"topic"` in any
   `window` positions in a row. `"only":"news"` limits just that one, and `"optional":true` lets the
-  rule be relaxed.
+  rule be relaxed. An `open` in which two rules have one name gets `bad_request`.
 - **A cursor** is a position, counted from 0. To rewind, ask for an earlier one. It can't be past
   the furthest `next` that the session has given.
 - **An item** has `relaxed`, with the rules' names, if it breaks any. While its creator is hidden,
@@ -229,8 +229,10 @@ The last two are also checked on every change, and nothing is saved if one is br
 - Between one hide, unhide or refresh and the next, page sizes and rewinds don't change the feed. So
   the next one starts from the same feed, if it comes once the same number of positions are filled.
 
+**Of reading a request:** an `open` is never accepted with two rules of one name.
+
 **The rest is only tested.** That includes:
-- reading a request, passing its fields to the right operation, and writing the reply
+- the rest of reading a request, passing its fields to the right operation, and writing the reply
 - sign-in, and which code a refusal gets
 - that expiry runs on time and ends only the sessions that are due, and that `close` and a 101st `open`
   do end one

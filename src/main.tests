@@ -115,6 +115,9 @@ test "a bad request is refused, and the connection stays open" {
       "[".repeat(200) + "]".repeat(200),
       `{"op":"open","viewer":"ann","sources":[]}`,
       `{"op":"open","viewer":"ann","sources":[{"list":"news","share":0}]}`,
+      `{"op":"open","viewer":"ann","sources":[{"list":"news","share":1}],"rules":[`
+        + [gap, gap.replace("gap", "mix"), gap].join(",")
+        + "]}",
       `{"op":"page","session":"s","cursor":-1,"size":1}`,
       `{"op":"page","session":"s","cursor":0,"size":0}`,
       `{"op":"page","session":"s","cursor":0,"size":101}`,

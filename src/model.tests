@@ -223,7 +223,7 @@ fn Scale.random_sources(self) -> List<Source> {
   })
 }
 
-// Two may have the same name.
+// Two may have the same name, as in a session that was saved before that was refused.
 fn Scale.random_rules(self) -> List<Rule> {
   List.filled_by(Sim.below(9), _ => Rule {
     name: "rule{Sim.below(20)}",

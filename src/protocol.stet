@@ -48,11 +48,17 @@ pub data Opened { session: Text }
 pub fn parse(line: [u8]) -> Request fails Problem {
   claim if succeeds and result is :open(open) { spacing.has_unique_names(open.rules) }
 
-  json.decode_strict<Request>(line) catch e {
+  request = json.decode_strict<Request>(line) catch e {
     any_json = json.Options { allow_duplicates: true, keep_deeper_raw: true }
     _ = json.parse_with(line, any_json) catch _ { fail Problem { code: :not_json, message: "{e}" } }
     fail Problem { code: :bad_request, message: "{e}" }
   }
+
+  if request is :open(open) and spacing.repeated_name(open.rules) is some(name) {
+    fail Problem { code: :bad_request, message: "two rules are named {name}" }
+  }
+
+  request
 }
 
 pub fn Reply.line(self) -> Text { "{json.encode(self)}\n" }

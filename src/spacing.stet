@@ -29,6 +29,18 @@ pub spec fn has_unique_names(rules: [Rule]) -> Bool {
   }
 }
 
+pub fn repeated_name(rules: [Rule]) -> Name? {
+  claim (result is none) == has_unique_names(rules)
+
+  for at, rule in rules {
+    invariant has_unique_names(rules[..at])
+
+    if rules[..at].any(earlier => earlier.name == rule.name) { return rule.name }
+  }
+
+  none
+}
+
 // Whether the rule counts this video toward the creator or topic `group`.
 pub spec fn Rule.counts(self, video: Video, group: Str) -> Bool {
   belongs = match @per {
