@@ -1,7 +1,10 @@
 # Notes
 
 ## Open questions about the spec
-None.
+- **Should the server take fewer connections still?** Each takes memory, so rule 17 limits them to
+  2,400 at 300M. With about a thousand of them waiting in a full server, a large request of an open
+  session can still get `try_later` until they drain, though rule 16 says that it goes on. A cap low
+  enough to rule that out would turn clients away with memory to spare, so there isn't one.
 
 ## What must always hold
 1. No video appears twice in a session, however often it's refreshed.
@@ -33,7 +36,7 @@ None.
     never hidden them.
 16. However other clients have filled memory, I can page, rewind, commit, unhide and close my open
     session, and it expires on time, also after a restart. A hide is refused for lack of memory only
-    once hides have used up their own room.
+    once hides have used up their own room. README.md says how high a memory limit that takes.
 17. A shortage of memory never leaves my request without a reply, however many arrive together. If
     the reply is `try_later`, nothing was changed.
 18. In a new session, a rule's name stands for just one rule.

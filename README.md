@@ -147,20 +147,23 @@ When the disk is full, a request that adds data there gets `try_later`.
 - **Hides can still take 2% of the limit** between them, which is about 49,000 at 300M. Past that,
   a new hide gets `try_later` whenever a new session would.
 - **The rest is kept for open sessions,** to be paged, rewound, committed, unhidden, closed and expired.
+  The largest such request needs about 40 MB, so give the server at least 300M if sessions may reach
+  their limits. Give it more for a history of millions of commits, whose index can take a sixth of it.
 - **Requests that arrive together take turns** if there isn't memory for them all. Lines of over 8 KB
   are then read one at a time, and each that stalls can hold up the other long ones for 30 s.
 - **There may be 8 connections for each MB of the limit,** so 2,400 at 300M. Another gets `try_later`.
 - **A request that runs out of memory all the same gets `try_later`,** or `unconfirmed` if it had
-  begun to save.
+  begun to save. That can happen if the limit is too low, or to a large request in a full server while
+  many connections have a request waiting or a reply unread. At 300M that takes about a thousand.
 - **A folder may need a higher limit until its sessions end,** if it was filled under a higher one, or
   by a build from before these limits.
 
 ## What's proved
 
 The proofs are about calls that return. They don't rule out a panic, a slow reply, or a request that's
-stopped for lack of memory, which [REVIEWS.md](REVIEWS.md) shows can happen even to a `close`. They
-take the store's word for what its tables do, and that its session ids come in order. They start from
-an empty store, and nothing checks that data which is already on disk keeps these rules.
+stopped for lack of memory. They take the store's word for what its tables do, and that its session
+ids come in order. They start from an empty store, and nothing checks that data which is already on
+disk keeps these rules.
 
 Some words that are used below:
 - A video's *creator*, topic and episode are those of its first description in the session's lists.
@@ -237,7 +240,7 @@ The last two are also checked on every change, and nothing is saved if one is br
 - that expiry runs on time and ends only the sessions that are due, and that `close` and a 101st `open`
   do end one
 - clients that race, crashes, disk faults and the largest requests
-- low memory, and that refreshes don't add up in memory
+- all that's said under Memory, and that refreshes don't add up in memory
 
 As a check on the claims' own wording, generated sessions of several viewers, with refreshes, hides
 and unhides, are compared with a slow model.
