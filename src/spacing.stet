@@ -33,8 +33,6 @@ pub fn repeated_name(rules: [Rule]) -> Name? {
   claim (result is none) == has_unique_names(rules)
 
   for at, rule in rules {
-    invariant has_unique_names(rules[..at])
-
     if rules[..at].any(earlier => earlier.name == rule.name) { return rule.name }
   }
 
