@@ -14,8 +14,10 @@ from unittest.mock import patch
 
 PROJECT = Path(__file__).resolve().parent.parent
 sys.path.append(str(PROJECT / "test"))
-from pressure import LARGE, ask, burst, fill, open_request, outcome, put_large_lists
-from run import Client, running_server
+from helpers import (
+    LARGE, Client, burst_of_opens, nearly_fill_with_large_sessions, open_request, outcome, page_request,
+    put_large_lists, running_server,
+)
 
 
 def build_with_short_sessions():
@@ -30,13 +32,13 @@ def build_with_short_sessions():
 with patch.dict(os.environ, PROGRAM=build_with_short_sessions()), running_server(STET_MEMORY="300M"):
     client = Client()
     put_large_lists(client)
-    sessions = fill(client)
+    sessions = nearly_fill_with_large_sessions(client)
     due = time.monotonic() + 60
 
 with running_server(STET_MEMORY="300M"):
-    burst()
+    burst_of_opens()
     time.sleep(due + 10 - time.monotonic())
     client = Client()
     for session in sessions:
-        assert outcome(ask(client, {"op": "page", "session": session, "cursor": 0, "size": 1})) == "unknown_session"
-    assert outcome(ask(client, open_request(LARGE[:1]))) == "opened"
+        assert outcome(client.ask(page_request(session, 0, 1))) == "unknown_session"
+    assert outcome(client.ask(open_request(LARGE[:1]))) == "opened"

@@ -6,11 +6,10 @@ Give seeds as arguments to try other draws.
 import random
 import sys
 
-from pressure import (
-    LARGE, OK, TWO_EPISODES, ask, hide_until_refused, ids_at, numbers, open_request, open_until_refused,
-    outcome, put_large_lists, put_request, read_and_commit, together,
+from helpers import (
+    LARGE, TWO_EPISODES, Client, burst_of_opens, hide_until_refused, longest_videos, numbers,
+    open_until_refused, outcome, put_large_lists, put_request, running_server, together,
 )
-from run import Client, longest, longest_video, running_server
 
 
 def add_sessions(draw, _others):
@@ -19,21 +18,20 @@ def add_sessions(draw, _others):
 
 def add_sessions_together(draw, _others):
     lists = LARGE[: draw.randint(1, 2)]
-    replies = together([open_request(lists) for _ in range(draw.randint(200, 400))])
-    assert {outcome(reply) for reply in replies} <= {"opened", "try_later"}
+    burst_of_opens(lists, count=draw.randint(200, 400))
 
 
 def add_lists(draw, _others):
     client = Client()
-    videos = [longest_video(n) for n in range(draw.randint(1000, 2000))]
-    while (reply := ask(client, put_request(f"list{next(numbers)}", videos))) == OK:
+    videos = longest_videos(draw.randint(1000, 2000))
+    while outcome(reply := client.ask(put_request(f"list{next(numbers)}", videos))) == "ok":
         pass
     assert outcome(reply) == "try_later", reply
 
 
 def grow_by_refreshing(draw, others):
     client = Client()
-    reply = ask(client, put_request("growing", [longest_video(n) for n in range(draw.randint(200, 2000))]))
+    reply = client.ask(put_request("growing", longest_videos(draw.randint(200, 2000))))
     replies = [reply] + together([{"op": "refresh", "session": session} for session in others[:300]])
     assert {outcome(reply) for reply in replies} <= {"ok", "refreshed", "try_later"}
 
@@ -54,16 +52,16 @@ def draw_ways(draw):
 
 def start_watching(draw, client):
     """Opens a large session, skips an episode, and reads some way. Returns it with its number of positions."""
-    session = ask(client, open_request(LARGE))["session"]
+    session = client.open(LARGE)
     client.call("hide", session=session, creator="al")
     count = 100 * draw.randint(1, 15)
-    read_and_commit(client, session, count)
+    client.read_and_commit(session, count)
     return session, count
 
 
 def finish_watching(client, session, count):
-    assert ids_at(client, session, 0, 100)[0] == "b2"
-    fresh = ids_at(client, session, count, 100)
+    assert client.ids_at(session, 0, 100)[0] == "b2"
+    fresh = client.ids_at(session, count, 100)
     assert len(fresh) == 100
     client.call("commit", session=session, videos=fresh)
     client.call("unhide", session=session, creator="al")
@@ -75,10 +73,10 @@ def try_seed(seed):
     data, memory = f"data{seed}", ["150M", "300M"][seed % 2]
     with running_server(data, STET_MEMORY=memory):
         client = Client()
-        put_large_lists(client, TWO_EPISODES)
+        put_large_lists(client, top=TWO_EPISODES)
         watched = [start_watching(draw, client) for _ in range(3)]
         client.call("put_list", list="growing", videos=[])
-        others = [ask(client, open_request(["growing"]))["session"] for _ in range(2000)]
+        others = [client.open(["growing"]) for _ in range(2000)]
 
     # A restart empties the caches, so the next way may find room that isn't there for long.
     for _ in range(2):

@@ -1,17 +1,16 @@
 #!/usr/bin/env python3
 """Open sessions go on, and can be ended, when other clients have filled the built server's memory."""
-from pressure import (
-    LARGE, TWO_EPISODES, ask, burst, fill, hide_until_refused, ids_at, open_request, open_until_refused,
-    outcome, put_large_lists,
+from helpers import (
+    LARGE, TWO_EPISODES, Client, burst_of_opens, hide_until_refused, longest, nearly_fill_with_large_sessions,
+    open_request, open_until_refused, outcome, put_large_lists, running_server,
 )
-from run import Client, longest, running_server
 
 
 def close_all(sessions):
     client = Client()
     for session in sessions:
         client.call("close", session=session)
-    assert outcome(ask(client, open_request(LARGE[:1]))) == "opened"
+    assert outcome(client.ask(open_request(LARGE[:1]))) == "opened"
 
 
 def close_after_a_burst(restarts):
@@ -19,8 +18,8 @@ def close_after_a_burst(restarts):
     with running_server(data, STET_MEMORY="300M"):
         client = Client()
         put_large_lists(client)
-        sessions = fill(client)
-        burst()
+        sessions = nearly_fill_with_large_sessions(client)
+        burst_of_opens()
         if not restarts:
             return close_all(sessions)
     with running_server(data, STET_MEMORY="300M"):
@@ -30,12 +29,12 @@ def close_after_a_burst(restarts):
 def unhide_after_a_burst():
     with running_server("unhide", STET_MEMORY="300M"):
         client = Client()
-        put_large_lists(client, TWO_EPISODES)
-        sessions = fill(client)
+        put_large_lists(client, top=TWO_EPISODES)
+        sessions = nearly_fill_with_large_sessions(client)
         for session in sessions:
             client.call("hide", session=session, creator="al")
-            assert ids_at(client, session, 0, 1) == ["b2"]
-        burst()
+            assert client.ids_at(session, 0, 1) == ["b2"]
+        burst_of_opens()
         for session in sessions:
             client.call("unhide", session=session, creator="al")
 
@@ -45,7 +44,7 @@ def close_after_hides():
         client = Client()
         put_large_lists(client)
         client.call("put_list", list="one", videos=[{"id": "a1", "creator": "al"}])
-        small = [ask(client, open_request(["one"]))["session"] for _ in range(1500)]
+        small = [client.open(["one"]) for _ in range(1500)]
         large = open_until_refused(client, LARGE)
         assert len(large) >= 8, len(large)
         assert hide_until_refused(client, small) >= 16_000
@@ -57,16 +56,16 @@ def read_a_long_session_after_restarts():
     with running_server("long", STET_MEMORY="300M"):
         client = Client()
         put_large_lists(client)
-        session = ask(client, open_request(LARGE))["session"]
+        session = client.open(LARGE)
         for cursor in range(0, 15_000, 100):
             client.call("page", session=session, cursor=cursor, size=100)
-        fill(client)
+        nearly_fill_with_large_sessions(client)
     with running_server("long", STET_MEMORY="300M"):
-        burst()
+        burst_of_opens()
     with running_server("long", STET_MEMORY="300M"):
         client = Client()
-        assert ids_at(client, session, 0, 1) == [longest(0)]
-        assert ids_at(client, session, 15_000, 1) == [longest(1875)]
+        assert client.ids_at(session, 0, 1) == [longest(0)]
+        assert client.ids_at(session, 15_000, 1) == [longest(1875)]
         client.call("commit", session=session, videos=[longest(0)])
 
 

@@ -7,12 +7,12 @@ import random
 import sys
 from collections import Counter, namedtuple
 
-from pressure import (
-    LARGE, TWO_EPISODES, ask, ids_at, numbers, open_request, outcome, put_large_lists, put_request, together,
+from helpers import (
+    LARGE, TWO_EPISODES, Client, longest, longest_videos, numbers, open_request, outcome, page_request,
+    put_large_lists, put_request, running_server, together,
 )
-from run import Client, longest, longest_video, running_server
 
-LONGEST_VIDEOS = [longest_video(n) for n in range(2000)]
+LONGEST_VIDEOS = longest_videos(2000)
 
 
 def large_opens():
@@ -32,16 +32,8 @@ def large_lists():
 Trial = namedtuple("Trial", "request answer took_effect")
 
 
-def new_session(client, lists):
-    return ask(client, open_request(lists))["session"]
-
-
 def is_answered(client, request, answer):
-    return outcome(ask(client, request)) == answer
-
-
-def page_request(session, cursor):
-    return {"op": "page", "session": session, "cursor": cursor, "size": 100}
+    return outcome(client.ask(request)) == answer
 
 
 def putting(draw, _client):
@@ -59,37 +51,37 @@ def blundering(draw, _client):
 
 
 def paging(_draw, client):
-    session = new_session(client, ["short"])
-    request = page_request(session, 0)
-    return Trial(request, "page", lambda later: is_answered(later, page_request(session, 100), "page"))
+    session = client.open(["short"])
+    request = page_request(session, 0, 100)
+    return Trial(request, "page", lambda later: is_answered(later, page_request(session, 100, 100), "page"))
 
 
 def committing(draw, client):
-    opened = open_request(["short"])
-    session = ask(client, opened)["session"]
-    videos = ids_at(client, session, 0, 1) * draw.choice([1, 1000, 30_000])
+    viewer = longest(f"v{next(numbers)}")
+    session = client.open(["short"], viewer=viewer)
+    videos = client.ids_at(session, 0, 1) * draw.choice([1, 1000, 30_000])
     request = {"op": "commit", "session": session, "videos": videos}
-    return Trial(request, "ok", lambda later: ids_at(later, ask(later, opened)["session"], 0, 1) != videos[:1])
+    return Trial(request, "ok", lambda later: later.ids_at(later.open(["short"], viewer=viewer), 0, 1) != videos[:1])
 
 
 def hiding(_draw, client):
-    session = new_session(client, ["short"])
+    session = client.open(["short"])
     request = {"op": "hide", "session": session, "creator": longest(0)}
-    return Trial(request, "ok", lambda later: ids_at(later, session, 0, 1) != [longest(0)])
+    return Trial(request, "ok", lambda later: later.ids_at(session, 0, 1) != [longest(0)])
 
 
 def unhiding(_draw, client):
-    session = new_session(client, LARGE)
+    session = client.open(LARGE)
     client.call("hide", session=session, creator="al")
-    assert ids_at(client, session, 0, 1) == ["b2"]
+    assert client.ids_at(session, 0, 1) == ["b2"]
     request = {"op": "unhide", "session": session, "creator": "al"}
-    return Trial(request, "ok", lambda later: ids_at(later, session, 1, 1) == ["a3"])
+    return Trial(request, "ok", lambda later: later.ids_at(session, 1, 1) == ["a3"])
 
 
 def closing(_draw, client):
-    session = new_session(client, LARGE)
+    session = client.open(LARGE)
     request = {"op": "close", "session": session}
-    return Trial(request, "ok", lambda later: is_answered(later, page_request(session, 0), "unknown_session"))
+    return Trial(request, "ok", lambda later: is_answered(later, page_request(session, 0, 100), "unknown_session"))
 
 
 def any_requests(seed):
@@ -98,7 +90,7 @@ def any_requests(seed):
     data, memory = f"data{seed}", ["75M", "150M", "300M"][seed % 3]
     with running_server(data):
         client = Client()
-        put_large_lists(client, TWO_EPISODES + [{"id": "a3", "creator": "al"}])
+        put_large_lists(client, top=TWO_EPISODES + [{"id": "a3", "creator": "al"}])
         client.call("put_list", list="short", videos=LONGEST_VIDEOS[:100])
         kinds = draw.choices([putting, opening, blundering, paging, committing, hiding], [8, 3, 1, 1, 1, 1], k=500)
         trials = [kind(draw, client) for kind in kinds + [unhiding, closing] * 3]
