@@ -1,5 +1,5 @@
 #!/usr/bin/env python3
-"""Open sessions go on, and can be ended, when other clients have filled the built server's memory."""
+"""Open sessions go on, and can be ended, once a burst of opens or a run of hides has filled memory."""
 from helpers import (
     LARGE, TWO_EPISODES, Client, burst_of_opens, hide_until_refused, longest, nearly_fill_with_large_sessions,
     open_request, open_until_refused, outcome, put_large_lists, running_server,
