@@ -15,20 +15,21 @@ from contextlib import contextmanager
 
 PORT = int(os.environ["PORT"])
 TOKEN = secrets.token_hex(16)
+TOKENS = {"TOKENS": f"test:{TOKEN}"}
 
 numbers = itertools.count()  # for names that haven't been used yet
 
 
 # ## The server and its clients
 
+def server_command(data="data", port=PORT):
+    return [os.environ["PROGRAM"], "--listen", f"127.0.0.1:{port}", "--data", data]
+
+
 @contextmanager
 def running_server(data="data", **settings):
     """Kills the server at the end, so the next one on this folder has only what was saved."""
-    server = subprocess.Popen(
-        [os.environ["PROGRAM"], "--listen", f"127.0.0.1:{PORT}", "--data", data],
-        env={**os.environ, "TOKENS": f"test:{TOKEN}", **settings},
-        stdout=subprocess.PIPE,
-    )
+    server = subprocess.Popen(server_command(data), env={**os.environ, **TOKENS, **settings}, stdout=subprocess.PIPE)
     try:
         assert server.stdout.readline().startswith(b"listening on")
         yield server
@@ -57,13 +58,14 @@ def page_request(session, cursor, size):
 
 
 class Client:
-    """A connection that has signed in. `send` and `ask` return any reply, and the rest require success."""
+    """A connection. `send` and `ask` return any reply, and the rest require success."""
 
-    def __init__(self):
+    def __init__(self, signs_in=True):
         self.socket = socket.create_connection(("127.0.0.1", PORT), timeout=60)
         self.replies = self.socket.makefile("rb")
         self.slowest = {}
-        self.call("sign_in", token=TOKEN)
+        if signs_in:
+            self.call("sign_in", token=TOKEN)
 
     def disconnect(self):
         self.replies.close()
