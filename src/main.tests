@@ -7,11 +7,12 @@ import server/scenarios {
   checkpoint, close, kill, main_host, move_clock, power_loss, send_sigterm, set_disk_fault, start,
   wait, write_bytes,
 }
-import ./samples
+import ./samples { gap, mix, optional }
+import ./spacing { Rule, Rules }
 
 with scenarios
 
-const ok = `{"reply":"ok"}`
+// ## Helpers: the server and its connections
 
 const token = "0123456789abcdef0123"
 
@@ -33,22 +34,67 @@ fn send(connection: Str, request: Str) -> Text {
   write_bytes(connection, "{request}\n", 10s).bytes().utf8_lossy().trim_end()
 }
 
-fn is_error(reply: Str, code: Str) -> Bool {
-  reply.starts_with(`{"reply":"error","code":"` + code + `"`)
+// Replaces the connection "a", which a fault may have ended.
+fn reconnect() {
+  close("a")
+  sign_in("a")
 }
 
-// Saves the videos as the list "all".
-fn put_all(videos: Str) { put_list("all", videos) }
-
-fn put_list(name: Str, videos: Str) {
-  request = json.object().put("op", "put_list").put("list", name)
-  expect send("a", request.put("videos", samples.ranking(videos)).finish()) == ok
+// Kills the server, starts it again, and signs in on a new connection "a".
+fn restart() {
+  kill()
+  start([])
+  reconnect()
 }
 
-// Opens a session for Ann on the list "all", and returns its id.
-fn open(rules: Str = "") -> Text {
-  request = `{"op":"open","viewer":"ann","sources":[{"list":"all","share":1}],"rules":[RULES]}`
-  json.parse(send("a", request.replace("RULES", rules))).at("session").text()
+// Signs in, and sends 20 KB of a request that never ends.
+fn stall(connection: Str) {
+  sign_in(connection)
+  expect write_bytes(connection, " ".repeat(20_000), 1s).bytes().is_empty()
+}
+
+// Kills the server, and counts the saved sessions, plans, positions and commits.
+fn count_saved_rows() -> List<Size> {
+  kill()
+  main_host().run_function(() => {
+    with saved_state.Store = saved_state_disk.open_in(database, "data") {
+      database.change(rules.no_caller(), (saved, _) => state.row_counts(saved))
+    }
+  })
+}
+
+// ## Helpers: requests
+
+const put_news = `{"op":"put_list","list":"news","videos":[{"id":"a1","creator":"a"}]}`
+
+// Each source is a list and its share. Like a client, this leaves out the optional fields that it
+// doesn't need.
+fn open_request(
+  viewer: Str = "ann",
+  sources: [(Str, Int)] = [("all", 1)],
+  rules: Rules = [],
+) -> Text {
+  var request = `{"op":"open","viewer":"` + viewer + `"`
+  request += `,"sources":[`
+    + sources.map(((list, share)) => source_json(list, share)).join(",")
+    + "]"
+  if not rules.is_empty() {
+    request += `,"rules":[` + rules.map(rule_json).join(",") + "]"
+  }
+
+  request + "}"
+}
+
+fn source_json(list: Str, share: Int) -> Text {
+  json.object().put("list", list).put("share", share).finish()
+}
+
+fn rule_json(rule: Rule) -> Text {
+  var fields = json.object().put("name", rule.name).put("per", rule.per.name)
+  if rule.only is some(only) { fields = fields.put("only", only) }
+  fields = fields.put("max", rule.max).put("window", rule.window)
+  if rule.optional { fields = fields.put("optional", true) }
+  fields.finish()
 }
 
 fn page_request(session: Str, cursor: Int, size: Int) -> Text {
@@ -60,6 +106,38 @@ fn page_request(session: Str, cursor: Int, size: Int) -> Text {
     .finish()
 }
 
+fn refresh_request(session: Str) -> Text {
+  json.object().put("op", "refresh").put("session", session).finish()
+}
+
+fn hide_request(session: Str, creator: Str) -> Text {
+  json.object().put("op", "hide").put("session", session).put("creator", creator).finish()
+}
+
+fn unhide_request(session: Str, creator: Str) -> Text {
+  json.object().put("op", "unhide").put("session", session).put("creator", creator).finish()
+}
+
+fn commit_request(session: Str, videos: [Text]) -> Text {
+  json.object().put("op", "commit").put("session", session).put("videos", videos).finish()
+}
+
+fn close_request(session: Str) -> Text {
+  json.object().put("op", "close").put("session", session).finish()
+}
+
+// ## Helpers: replies
+
+const ok = `{"reply":"ok"}`
+
+fn refreshed(position: Int, left: Int) -> Text {
+  json.object().put("reply", "refreshed").put("position", position).put("left", left).finish()
+}
+
+fn is_error(reply: Str, code: Str) -> Bool {
+  reply.starts_with(`{"reply":"error","code":"` + code + `"`)
+}
+
 fn ids_in(reply: Str) -> Text {
   var ids = List<Text>()
   for item in json.parse(reply).at("items").items() { ids.push(item.at("video").at("id").text()) }
@@ -67,18 +145,60 @@ fn ids_in(reply: Str) -> Text {
   ids.join(" ")
 }
 
+// Checks what a request left behind when it met a fault. `found` has to be `saved` if it was
+// confirmed, and `unsaved` if it got try_later. After any other reply, or none, it may be either.
+fn expect_whole_or_nothing(reply: Str, confirmation: Str, found: Str, saved: Str, unsaved: Str) {
+  if reply == confirmation {
+    expect found == saved
+  } else if is_error(reply, "try_later") {
+    expect found == unsaved
+  } else {
+    expect found == saved or found == unsaved
+  }
+}
+
+// ## Helpers: steps that have to succeed
+
+// Saves the videos as the list "all".
+fn put_all(videos: Str) { put_list("all", videos) }
+
+fn put_list(name: Str, videos: Str) {
+  request = json.object().put("op", "put_list").put("list", name)
+  expect send("a", request.put("videos", samples.ranking(videos)).finish()) == ok
+}
+
+// Returns the new session's id.
+fn open(viewer: Str = "ann", sources: [(Str, Int)] = [("all", 1)], rules: Rules = []) -> Text {
+  json.parse(send("a", open_request(viewer, sources, rules))).at("session").text()
+}
+
+// Returns a session that has hidden a, and has served b2 without waiting for a1.
+fn open_and_skip_an_episode() -> Text {
+  put_all("a1/s1 b2/s2 a3/s3 c1")
+  session = open()
+  expect send("a", hide_request(session, "a")) == ok
+  expect ids_in(send("a", page_request(session, 0, 1))) == "b2"
+  session
+}
+
+// Asks for a page of 10, which has to end the feed at `next`, and returns its ids.
+fn read_to_end(session: Str, cursor: Int, next: Int) -> Text {
+  reply = send("a", page_request(session, cursor, 10))
+  expect reply.ends_with(`"next":` + "{next}" + `,"end":{"reason":"exhausted"}}`)
+  ids_in(reply)
+}
+
 // Asks on a new connection, so it works after a restart too.
 fn has_list(name: Str) -> Bool {
   sign_in("probe")
-  request = `{"op":"open","viewer":"ann","sources":[{"list":"NAME","share":1}]}`
-  reply = send("probe", request.replace("NAME", name))
+  reply = send("probe", open_request(sources: [(name, 1)]))
   close("probe")
   if is_error(reply, "unknown_list") { return false }
   expect reply.starts_with(`{"reply":"opened"`)
   true
 }
 
-const put_news = `{"op":"put_list","list":"news","videos":[{"id":"a1","creator":"a"}]}`
+// ## Tests
 
 test "a list is saved, or the client is told that it wasn't" {
   with_server(() => {
@@ -113,11 +233,9 @@ test "a bad request is refused, and the connection stays open" {
       `{"op":"put_list","list":"news","list":"more","videos":[]}`,
       `{"op":"put_list","list":"news","videos":[{"id":"a1","id":"a2","creator":"a"}]}`,
       "[".repeat(200) + "]".repeat(200),
-      `{"op":"open","viewer":"ann","sources":[]}`,
-      `{"op":"open","viewer":"ann","sources":[{"list":"news","share":0}]}`,
-      `{"op":"open","viewer":"ann","sources":[{"list":"news","share":1}],"rules":[`
-        + [gap, gap.replace("gap", "mix"), gap].join(",")
-        + "]}",
+      open_request(sources: []),
+      open_request(sources: [("news", 0)]),
+      open_request(sources: [("news", 1)], rules: [gap, mix, gap]),
       `{"op":"page","session":"s","cursor":-1,"size":1}`,
       `{"op":"page","session":"s","cursor":0,"size":0}`,
       `{"op":"page","session":"s","cursor":0,"size":101}`,
@@ -181,7 +299,7 @@ test "clients that page through one session at once see the same feed" {
 test "spacing holds from one page to the next, and a blocked feed says so" {
   with_server(() => {
     put_all("a1 a2 a3 b1")
-    session = open(`{"name":"gap","per":"creator","max":1,"window":2}`)
+    session = open(rules: [gap])
     expect ids_in(send("a", page_request(session, 0, 1))) == "a1"
     expect ids_in(send("a", page_request(session, 1, 2))) == "b1 a2"
     expect send("a", page_request(session, 3, 2))
@@ -192,17 +310,10 @@ test "spacing holds from one page to the next, and a blocked feed says so" {
 test "a video says which rules were relaxed for it, on a rewind too" {
   with_server(() => {
     put_all("a1:x a2:y")
-    session = open(
-      `{"name":"gap","per":"creator","max":1,"window":2,"optional":true},`
-        + `{"name":"mix","per":"topic","max":1,"window":2,"optional":true}`
-    )
+    session = open(rules: [optional(gap), optional(mix)])
     expect ids_in(send("a", page_request(session, 0, 2))) == "a1 a2"
     expect send("a", page_request(session, 1, 1)).ends_with(`"relaxed":["gap"]}],"next":2}`)
   })
-}
-
-fn hide_request(session: Str, creator: Str) -> Text {
-  json.object().put("op", "hide").put("session", session).put("creator", creator).finish()
 }
 
 test "a hide that races with a page comes wholly before or after it" {
@@ -230,12 +341,10 @@ test "a hide that races with a page comes wholly before or after it" {
   })
 }
 
-const gap = `{"name":"gap","per":"creator","max":1,"window":2}`
-
 test "a blocked feed goes on after a hide and a restart" {
   with_server(() => {
     put_all("b0 b1/s1 a2/s2")
-    session = open(gap)
+    session = open(rules: [gap])
     blocked = send("a", page_request(session, 0, 10))
     expect ids_in(blocked) == "b0"
     expect blocked.ends_with(`"next":1,"end":{"reason":"blocked","rules":["gap"]}}`)
@@ -252,10 +361,6 @@ test "a blocked feed goes on after a hide and a restart" {
   })
 }
 
-fn commit_request(session: Str, videos: [Text]) -> Text {
-  json.object().put("op", "commit").put("session", session).put("videos", videos).finish()
-}
-
 // This runs many times, with a crash, a power loss or a disk fault at each write in turn.
 test "whatever fails, a commit is saved whole or not at all, and a confirmed one is kept" {
   with_server(() => {
@@ -264,16 +369,9 @@ test "whatever fails, a commit is saved whole or not at all, and a confirmed one
     expect ids_in(send("a", page_request(session, 0, 3))) == "a1 b1 c1"
     reply = simulate(() => send("a", commit_request(session, ["a1", "c1"])))
 
-    close("a")
-    sign_in("a")
+    reconnect()
     later = ids_in(send("a", page_request(open(), 0, 9)))
-    if reply == ok {
-      expect later == "b1"
-    } else if is_error(reply, "try_later") {
-      expect later == "a1 b1 c1"
-    } else {
-      expect later is "b1" | "a1 b1 c1"
-    }
+    expect_whole_or_nothing(reply, ok, later, saved: "b1", unsaved: "a1 b1 c1")
   })
 }
 
@@ -283,8 +381,7 @@ test "whatever fails, a page that was sent is still there after its creator is h
     session = open()
     reply = simulate(() => send("a", page_request(session, 0, 2)))
 
-    close("a")
-    sign_in("a")
+    reconnect()
     expect send("a", hide_request(session, "a")) == ok
     if reply.starts_with(`{"reply":"page"`) {
       expect ids_in(reply) == "a1 b1"
@@ -299,16 +396,9 @@ test "whatever fails, a confirmed hide is kept" {
     session = open()
     reply = simulate(() => send("a", hide_request(session, "a")))
 
-    close("a")
-    sign_in("a")
+    reconnect()
     later = ids_in(send("a", page_request(session, 0, 9)))
-    if reply == ok {
-      expect later == "b1"
-    } else if is_error(reply, "try_later") {
-      expect later == "a1 b1"
-    } else {
-      expect later is "b1" | "a1 b1"
-    }
+    expect_whole_or_nothing(reply, ok, later, saved: "b1", unsaved: "a1 b1")
   })
 }
 
@@ -322,10 +412,8 @@ test "a session gets the viewer and the shares that were sent" {
     expect send("a", commit_request(first, ["b1"])) == ok
 
     (viewer, expected) = each(("ann", "b2 a1 b3 b4"), ("bo", "b1 a1 b2 b3 b4"))
-    sources = `[{"list":"news","share":1},{"list":"all","share":2}]`
-    opened = send("a", `{"op":"open","viewer":"` + viewer + `","sources":` + sources + `}`)
-    expect ids_in(send("a", page_request(json.parse(opened).at("session").text(), 0, 9)))
-      == expected
+    session = open(viewer, [("news", 1), ("all", 2)])
+    expect ids_in(send("a", page_request(session, 0, 9))) == expected
   })
 }
 
@@ -334,7 +422,7 @@ test "a session ends when it's closed, or a day after it was opened" {
     put_all("a1")
     closed = open()
     left_open = open()
-    expect send("a", json.object().put("op", "close").put("session", closed).finish()) == ok
+    expect send("a", close_request(closed)) == ok
     expect is_error(send("a", page_request(closed, 0, 1)), "unknown_session")
 
     move_clock(24h - 1m)
@@ -342,16 +430,6 @@ test "a session ends when it's closed, or a day after it was opened" {
     expect ids_in(send("a", page_request(left_open, 0, 1))) == "a1"
     wait(1m)
     expect is_error(send("a", page_request(left_open, 0, 1)), "unknown_session")
-  })
-}
-
-// Kills the server, and counts the saved sessions, plans, positions and commits.
-fn count_saved_rows() -> List<Size> {
-  kill()
-  main_host().run_function(() => {
-    with saved_state.Store = saved_state_disk.open_in(database, "data") {
-      database.change(rules.no_caller(), (saved, _) => state.row_counts(saved))
-    }
   })
 }
 
@@ -413,7 +491,7 @@ test "an open session needs no more memory to be read, committed or closed" (ste
       }
     }
 
-    expect send("a", json.object().put("op", "close").put("session", session).finish()) == ok
+    expect send("a", close_request(session)) == ok
   })
 }
 
@@ -453,29 +531,6 @@ test "a reply doesn't wait for the requests that were sent after it" {
 }
 
 // ## Refreshing
-
-fn refresh_request(session: Str) -> Text {
-  json.object().put("op", "refresh").put("session", session).finish()
-}
-
-fn refreshed(position: Int, left: Int) -> Text {
-  json.object().put("reply", "refreshed").put("position", position).put("left", left).finish()
-}
-
-// Kills the server, starts it again, and signs in on a new connection "a".
-fn restart() {
-  kill()
-  start([])
-  close("a")
-  sign_in("a")
-}
-
-// Asks for a page of 10, which has to end the feed at `next`, and returns its ids.
-fn read_to_end(session: Str, cursor: Int, next: Int) -> Text {
-  reply = send("a", page_request(session, cursor, 10))
-  expect reply.ends_with(`"next":` + "{next}" + `,"end":{"reason":"exhausted"}}`)
-  ids_in(reply)
-}
 
 test "a refresh replaces what's unserved, is safe to repeat, and outlasts a restart" {
   with_server(() => {
@@ -519,9 +574,7 @@ test "a list that had run dry doesn't flood the feed after a refresh and a resta
   with_server(() => {
     put_list("x", "a1 a2 a3 a4 a5")
     put_list("y", "b1")
-    request =
-      `{"op":"open","viewer":"ann","sources":[{"list":"x","share":1},{"list":"y","share":1}]}`
-    session: Text = json.parse(send("a", request)).at("session").text()
+    session = open(sources: [("x", 1), ("y", 1)])
     expect read_to_end(session, 0, 6) == "a1 b1 a2 a3 a4 a5"
 
     put_list("x", "a6 a7 a8")
@@ -577,24 +630,13 @@ test "whatever fails, a refresh is saved whole or not at all, and a confirmed on
     put_all("c1 a1")
     reply = simulate(() => send("a", refresh_request(session)))
 
-    close("a")
-    sign_in("a")
+    reconnect()
     later = read_to_end(session, 0, 2)
-    if reply == refreshed(1, 1) {
-      expect later == "a1 c1"
-    } else if is_error(reply, "try_later") {
-      expect later == "a1 b1"
-    } else {
-      expect later is "a1 c1" | "a1 b1"
-    }
+    expect_whole_or_nothing(reply, refreshed(1, 1), later, saved: "a1 c1", unsaved: "a1 b1")
   })
 }
 
 // ## Unhiding
-
-fn unhide_request(session: Str, creator: Str) -> Text {
-  json.object().put("op", "unhide").put("session", session).put("creator", creator).finish()
-}
 
 test "an unhide moves no served video, and outlasts a restart" {
   with_server(() => {
@@ -622,18 +664,9 @@ test "an unhide is for one session, which has to exist" {
     expect send("a", unhide_request(first, "a")) == ok
     expect read_to_end(first, 0, 2) == "a1 b1"
     expect read_to_end(second, 0, 1) == "b1"
-    expect send("a", json.object().put("op", "close").put("session", first).finish()) == ok
+    expect send("a", close_request(first)) == ok
     expect is_error(send("a", unhide_request(first, "a")), "unknown_session")
   })
-}
-
-// Returns a session that has hidden a, and has served b2 without waiting for a1.
-fn open_and_skip_an_episode() -> Text {
-  put_all("a1/s1 b2/s2 a3/s3 c1")
-  session = open()
-  expect send("a", hide_request(session, "a")) == ok
-  expect ids_in(send("a", page_request(session, 0, 1))) == "b2"
-  session
 }
 
 test "an unhide works when memory is short" {
@@ -663,26 +696,13 @@ test "whatever fails, an unhide is saved whole or not at all, and a confirmed on
     session = open_and_skip_an_episode()
     reply = simulate(() => send("a", unhide_request(session, "a")))
 
-    close("a")
-    sign_in("a")
+    reconnect()
     later = ids_in(send("a", page_request(session, 0, 9)))
-    if reply == ok {
-      expect later == "b2 a3 c1"
-    } else if is_error(reply, "try_later") {
-      expect later == "b2 c1"
-    } else {
-      expect later is "b2 a3 c1" | "b2 c1"
-    }
+    expect_whole_or_nothing(reply, ok, later, saved: "b2 a3 c1", unsaved: "b2 c1")
   })
 }
 
 // ## Long lines
-
-// Signs in, and sends 20 KB of a request that never ends.
-fn stall(connection: Str) {
-  sign_in(connection)
-  expect write_bytes(connection, " ".repeat(20_000), 1s).bytes().is_empty()
-}
 
 test "a long line is read whole, whether or not memory is short" {
   with_server(() => {
@@ -737,15 +757,13 @@ test "two rules can't have one name, and names are compared byte for byte" {
   with_server(() => {
     videos = `[{"id":"a1","creator":"al","topic":"news"},{"id":"a2","creator":"al","topic":"news"}]`
     expect send("a", `{"op":"put_list","list":"x","videos":` + videos + `}`) == ok
-    request = `{"op":"open","viewer":"ann","sources":[{"list":"x","share":1}],"rules":[`
-      + `{"name":"gap","per":"creator","max":1,"window":2,"optional":true},`
-      + `{"name":"SECOND","per":"topic","max":1,"window":2,"optional":true}]}`
+    (first, second) = (optional(gap), Rule { ..optional(mix), name: "gap" })
 
-    refusal = send("a", request.replace("SECOND", "gap"))
+    refusal = send("a", open_request(sources: [("x", 1)], rules: [first, second]))
     expect is_error(refusal, "bad_request")
     expect json.parse(refusal).at("message").text().contains("gap")
 
-    session: Text = json.parse(send("a", request.replace("SECOND", "Gap"))).at("session").text()
+    session = open(sources: [("x", 1)], rules: [first, Rule { ..second, name: "Gap" }])
     page = send("a", page_request(session, 0, 10))
     expect ids_in(page) == "a1 a2" and page.count("relaxed") == 1
     expect page.contains(`"relaxed":["gap","Gap"]}],"next":2`)

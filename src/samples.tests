@@ -16,6 +16,9 @@ fn episode(text: Str) -> Episode {
   Episode { series: text[..1], number: text[1..].parse_digits(10) else panic("not a number") }
 }
 
+pub const gap = Rule { name: "gap", per: :creator, max: 1, window: 2 }
+pub const mix = Rule { name: "mix", per: :topic, max: 1, window: 2 }
+
 pub fn creators(max: Span, window: Span) -> Rule {
   Rule { name: "creators", per: :creator, max, window }
 }

@@ -1,7 +1,6 @@
 import ./fairness { Blocked, Ending }
 import ./plan { Share, Source }
-import ./samples
-import ./spacing { Rule }
+import ./samples { gap }
 
 // Has a list "all", and a session "s" on it for the viewer "ann".
 fn with_session(videos: Str, rules: Rules = []) -> State {
@@ -197,8 +196,6 @@ test "the episodes on both sides of a hidden one stay in order" {
   state.hide("s", "b")
   expect state.read_from(0) == ("a1 c3 a4", 3, :exhausted)
 }
-
-const gap = Rule { name: "gap", per: :creator, max: 1, window: 2 }
 
 test "a required rule still holds back an episode that a hide frees, and is named" {
   var state = with_session("a1/s1 b2/s2 a3/s3", [gap])
