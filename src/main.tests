@@ -1,4 +1,5 @@
-// These tests run the real main on a simulated network, disk and clock.
+// These tests run the real main on a simulated network, disk and clock. The helpers come first, and
+// then the tests, by subject.
 import json
 import runtime
 import tasks
@@ -198,19 +199,7 @@ fn has_list(name: Str) -> Bool {
   true
 }
 
-// ## Tests
-
-test "a list is saved, or the client is told that it wasn't" {
-  with_server(() => {
-    expect send("a", put_news) == ok
-    set_disk_fault(:full)
-    expect is_error(send("a", put_news.replace("news", "more")), "try_later")
-    set_disk_fault(:ok)
-    power_loss()
-    start([])
-    expect has_list("news") and not has_list("more")
-  })
-}
+// ## Connections
 
 test "nothing runs without the right token" {
   with_server(() => {
@@ -257,6 +246,14 @@ test "a line that isn't JSON closes the connection, and the lines after it aren'
   })
 }
 
+test "a reply doesn't wait for the requests that were sent after it" {
+  with_server(() => {
+    set_disk_fault(:slow(2s))
+    requests = List.filled_by(10, n => put_news.replace("news", "list{n}") + "\n").join("")
+    expect write_bytes("a", requests, 5s).bytes().utf8_lossy() == "{ok}\n"
+  })
+}
+
 test "a shutdown doesn't wait for an idle client" {
   with_server(() => {
     expect send("a", put_news) == ok
@@ -267,140 +264,56 @@ test "a shutdown doesn't wait for an idle client" {
   })
 }
 
-test "a page says where each video is from, and a cursor outlasts a power failure" {
+// ## Long lines
+
+test "a long line is read whole, whether or not memory is short" {
   with_server(() => {
-    put_all("a1 b1")
+    put_all("a1")
     session = open()
-    expect send("a", page_request(session, 0, 1))
-      == `{"reply":"page","items":[{"position":0,"video":{"id":"a1","creator":"a"},"list":"all"}],"next":1}`
-    expect send("a", `{"op":"remove_list","list":"all"}`) == ok
-
-    power_loss()
-    start([])
-    sign_in("b")
-    expect ids_in(send("b", page_request(session, 1, 9))) == "b1"
-  })
-}
-
-test "clients that page through one session at once see the same feed" {
-  with_server(() => {
-    put_all("a1 b1 c1")
-    session = open()
-    for i in 0..3 { sign_in("client-{i}") }
-
-    replies = simulate(only: [], () => {
-      tasks.map_index(3, i => send("client-{i}", page_request(session, 0, i + 1)))
-    })
-
-    expect replies.map(reply => ids_in(reply)) == ["a1", "a1 b1", "a1 b1 c1"]
-  })
-}
-
-test "spacing holds from one page to the next, and a blocked feed says so" {
-  with_server(() => {
-    put_all("a1 a2 a3 b1")
-    session = open(rules: [gap])
-    expect ids_in(send("a", page_request(session, 0, 1))) == "a1"
-    expect ids_in(send("a", page_request(session, 1, 2))) == "b1 a2"
-    expect send("a", page_request(session, 3, 2))
-      == `{"reply":"page","items":[],"next":3,"end":{"reason":"blocked","rules":["gap"]}}`
-  })
-}
-
-test "a video says which rules were relaxed for it, on a rewind too" {
-  with_server(() => {
-    put_all("a1:x a2:y")
-    session = open(rules: [optional(gap), optional(mix)])
-    expect ids_in(send("a", page_request(session, 0, 2))) == "a1 a2"
-    expect send("a", page_request(session, 1, 1)).ends_with(`"relaxed":["gap"]}],"next":2}`)
-  })
-}
-
-test "a hide that races with a page comes wholly before or after it" {
-  with_server(() => {
-    put_all("a1 b1 a2 c1")
-    session = open()
-    sign_in("b")
-    (first, hid) = simulate(
-      only: [],
-      () => tasks.all(
-        () => send("a", page_request(session, 0, 2)),
-        () => send("b", hide_request(session, "a")),
-      ),
-    )
-    expect hid == ok
-
-    if ids_in(first) == "a1 b1" {
-      expect send("a", page_request(session, 0, 1))
-        == `{"reply":"page","items":[{"position":0,"hidden":true}],"next":1}`
-      expect ids_in(send("a", page_request(session, 1, 9))) == "b1 c1"
-    } else {
-      expect ids_in(first) == "b1 c1"
-      expect ids_in(send("a", page_request(session, 0, 9))) == "b1 c1"
+    expect read_to_end(session, 0, 1) == "a1"
+    runtime.simulate_memory_shortage(each(false, true))
+    for size in [8_191, 8_192, 8_193, 16_384, 100_000] {
+      expect send("a", commit_request(session, ["a1"]).pad_end(size)) == ok
     }
   })
 }
 
-test "a blocked feed goes on after a hide and a restart" {
+test "a long line has 30 s in all to arrive" {
   with_server(() => {
-    put_all("b0 b1/s1 a2/s2")
-    session = open(rules: [gap])
-    blocked = send("a", page_request(session, 0, 10))
-    expect ids_in(blocked) == "b0"
-    expect blocked.ends_with(`"next":1,"end":{"reason":"blocked","rules":["gap"]}}`)
-    expect send("a", hide_request(session, "b")) == ok
-
-    kill()
-    start([])
-    sign_in("b")
-    rest = `{"position":1,"video":{"id":"a2","creator":"a","episode":{"series":"s","number":2}},`
-      + `"list":"all"}],"next":2,"end":{"reason":"exhausted"}}`
-    expect send("b", page_request(session, 1, 10)) == `{"reply":"page","items":[` + rest
-    expect send("b", page_request(session, 0, 10))
-      == `{"reply":"page","items":[{"position":0,"hidden":true},` + rest
-  })
-}
-
-// This runs many times, with a crash, a power loss or a disk fault at each write in turn.
-test "whatever fails, a commit is saved whole or not at all, and a confirmed one is kept" {
-  with_server(() => {
-    put_all("a1 b1 c1")
-    session = open()
-    expect ids_in(send("a", page_request(session, 0, 3))) == "a1 b1 c1"
-    reply = simulate(() => send("a", commit_request(session, ["a1", "c1"])))
-
-    reconnect()
-    later = ids_in(send("a", page_request(open(), 0, 9)))
-    expect_whole_or_nothing(reply, ok, later, saved: "b1", unsaved: "a1 b1 c1")
-  })
-}
-
-test "whatever fails, a page that was sent is still there after its creator is hidden" {
-  with_server(() => {
-    put_all("a1 b1 c1")
-    session = open()
-    reply = simulate(() => send("a", page_request(session, 0, 2)))
-
-    reconnect()
-    expect send("a", hide_request(session, "a")) == ok
-    if reply.starts_with(`{"reply":"page"`) {
-      expect ids_in(reply) == "a1 b1"
-      expect ids_in(send("a", page_request(session, 1, 9))) == "b1 c1"
+    for _ in 0..2 {
+      expect not write_bytes("a", " ".repeat(20_000), 12s).is_closed()
     }
+
+    expect write_bytes("a", " ".repeat(40_000), 12s).is_closed()
   })
 }
 
-test "whatever fails, a confirmed hide is kept" {
+test "with memory to spare, a long line doesn't wait for one that has stalled" {
   with_server(() => {
-    put_all("a1 b1")
-    session = open()
-    reply = simulate(() => send("a", hide_request(session, "a")))
-
-    reconnect()
-    later = ids_in(send("a", page_request(session, 0, 9)))
-    expect_whole_or_nothing(reply, ok, later, saved: "b1", unsaved: "a1 b1")
+    stall("b")
+    expect send("a", put_news.pad_end(100_000)) == ok
   })
 }
+
+test "when memory is short, only long lines wait for stalled ones, and they still get a reply" {
+  with_server(() => {
+    put_all("a1")
+    session = open()
+    sign_in("long")
+    runtime.simulate_memory_shortage(true)
+    for connection in ["b", "c"] { stall(connection) }
+
+    expect write_bytes("long", " ".repeat(20_000), 1s).bytes().is_empty()
+    expect read_to_end(session, 0, 1) == "a1"
+
+    // Each stalled line is given 30 s, and so is this one, from when its turn comes.
+    wait(70s)
+    expect send("long", commit_request(session, ["a1"])) == ok
+    for connection in ["b", "c"] { expect write_bytes(connection, "", 1s).is_closed() }
+  })
+}
+
+// ## Opening and ending a session
 
 // The proofs stop at the State's methods, so this checks what a request passes to them.
 test "a session gets the viewer and the shares that were sent" {
@@ -417,6 +330,23 @@ test "a session gets the viewer and the shares that were sent" {
   })
 }
 
+test "two rules can't have one name, and names are compared byte for byte" {
+  with_server(() => {
+    videos = `[{"id":"a1","creator":"al","topic":"news"},{"id":"a2","creator":"al","topic":"news"}]`
+    expect send("a", `{"op":"put_list","list":"x","videos":` + videos + `}`) == ok
+    (first, second) = (optional(gap), Rule { ..optional(mix), name: "gap" })
+
+    refusal = send("a", open_request(sources: [("x", 1)], rules: [first, second]))
+    expect is_error(refusal, "bad_request")
+    expect json.parse(refusal).at("message").text().contains("gap")
+
+    session = open(sources: [("x", 1)], rules: [first, Rule { ..second, name: "Gap" }])
+    page = send("a", page_request(session, 0, 10))
+    expect ids_in(page) == "a1 a2" and page.count("relaxed") == 1
+    expect page.contains(`"relaxed":["gap","Gap"]}],"next":2`)
+  })
+}
+
 test "a session ends when it's closed, or a day after it was opened" {
   with_server(() => {
     put_all("a1")
@@ -430,6 +360,20 @@ test "a session ends when it's closed, or a day after it was opened" {
     expect ids_in(send("a", page_request(left_open, 0, 1))) == "a1"
     wait(1m)
     expect is_error(send("a", page_request(left_open, 0, 1)), "unknown_session")
+  })
+}
+
+test "a viewer's 101st session closes their oldest, even after the clock is set back" {
+  with_server(() => {
+    put_all("a1")
+    oldest = open()
+    for _ in 1..99 { _ = open() }
+
+    move_clock(-1h)
+    in_use = open()
+    _ = open()
+    expect send("a", page_request(in_use, 0, 1)).starts_with(`{"reply":"page"`)
+    expect is_error(send("a", page_request(oldest, 0, 1)), "unknown_session")
   })
 }
 
@@ -453,80 +397,93 @@ test "an expired session's rows are gone from the disk, and its commits aren't" 
   })
 }
 
-test "a rewind still works when the disk is full" {
+// ## Pages
+
+test "a page says where each video is from, and a cursor outlasts a power failure" {
   with_server(() => {
     put_all("a1 b1")
     session = open()
-    expect ids_in(send("a", page_request(session, 0, 1))) == "a1"
-    set_disk_fault(:full)
-    expect is_error(send("a", page_request(session, 1, 1)), "try_later")
-    expect ids_in(send("a", page_request(session, 0, 1))) == "a1"
+    expect send("a", page_request(session, 0, 1))
+      == `{"reply":"page","items":[{"position":0,"video":{"id":"a1","creator":"a"},"list":"all"}],"next":1}`
+    expect send("a", `{"op":"remove_list","list":"all"}`) == ok
+
+    power_loss()
+    start([])
+    sign_in("b")
+    expect ids_in(send("b", page_request(session, 1, 9))) == "b1"
   })
 }
 
-type Step = read_on | rewind | commit
-
-type Steps = List<Step> where it.size <= 6
-
-// Only a hide or a refresh may add to what a session keeps in memory.
-test "an open session needs no more memory to be read, committed or closed" (steps: Steps) {
+test "spacing holds from one page to the next, and a blocked feed says so" {
   with_server(() => {
-    put_all("a1 b1 c1 d1 e1 f1")
-    session = open()
-    runtime.simulate_memory_shortage(true)
-    expect is_error(send("a", put_news), "try_later")
-
-    ids: List<Text> = ["a1", "b1", "c1", "d1", "e1", "f1"]
-    var served = 0
-    for step in steps {
-      match step {
-        :read_on => {
-          expect ids_in(send("a", page_request(session, served, 1))) == ids[served]
-          served += 1
-        }
-        :rewind => if served > 0 {
-          expect ids_in(send("a", page_request(session, 0, served))) == ids[..served].join(" ")
-        }
-        :commit => expect send("a", commit_request(session, ids[..served])) == ok
-      }
-    }
-
-    expect send("a", close_request(session)) == ok
+    put_all("a1 a2 a3 b1")
+    session = open(rules: [gap])
+    expect ids_in(send("a", page_request(session, 0, 1))) == "a1"
+    expect ids_in(send("a", page_request(session, 1, 2))) == "b1 a2"
+    expect send("a", page_request(session, 3, 2))
+      == `{"reply":"page","items":[],"next":3,"end":{"reason":"blocked","rules":["gap"]}}`
   })
 }
 
-test "a session expires on time when memory is short, also after a restart" {
+test "a video says which rules were relaxed for it, on a rewind too" {
   with_server(() => {
-    put_all("a1")
+    put_all("a1:x a2:y")
+    session = open(rules: [optional(gap), optional(mix)])
+    expect ids_in(send("a", page_request(session, 0, 2))) == "a1 a2"
+    expect send("a", page_request(session, 1, 1)).ends_with(`"relaxed":["gap"]}],"next":2}`)
+  })
+}
+
+// ## Hiding and unhiding
+
+test "a blocked feed goes on after a hide and a restart" {
+  with_server(() => {
+    put_all("b0 b1/s1 a2/s2")
+    session = open(rules: [gap])
+    blocked = send("a", page_request(session, 0, 10))
+    expect ids_in(blocked) == "b0"
+    expect blocked.ends_with(`"next":1,"end":{"reason":"blocked","rules":["gap"]}}`)
+    expect send("a", hide_request(session, "b")) == ok
+
+    kill()
+    start([])
+    sign_in("b")
+    rest = `{"position":1,"video":{"id":"a2","creator":"a","episode":{"series":"s","number":2}},`
+      + `"list":"all"}],"next":2,"end":{"reason":"exhausted"}}`
+    expect send("b", page_request(session, 1, 10)) == `{"reply":"page","items":[` + rest
+    expect send("b", page_request(session, 0, 10))
+      == `{"reply":"page","items":[{"position":0,"hidden":true},` + rest
+  })
+}
+
+test "an unhide moves no served video, and outlasts a restart" {
+  with_server(() => {
+    put_all("a1 b1 a2 c1")
     session = open()
-    runtime.simulate_memory_shortage(true)
-    move_clock(24h - 1m)
+    expect ids_in(send("a", page_request(session, 0, 2))) == "a1 b1"
+    expect send("a", hide_request(session, "a")) == ok
+    expect send("a", page_request(session, 0, 3))
+      == `{"reply":"page","items":[{"position":0,"hidden":true},`
+        + `{"position":1,"video":{"id":"b1","creator":"b"},"list":"all"},`
+        + `{"position":2,"video":{"id":"c1","creator":"c"},"list":"all"}],"next":3}`
+    expect send("a", unhide_request(session, "a")) == ok
+
     restart()
-    expect ids_in(send("a", page_request(session, 0, 1))) == "a1"
-    wait(1m + 5s)
-    expect is_error(send("a", page_request(session, 0, 1)), "unknown_session")
+    expect read_to_end(session, 0, 4) == "a1 b1 c1 a2"
   })
 }
 
-test "a viewer's 101st session closes their oldest, even after the clock is set back" {
+test "an unhide is for one session, which has to exist" {
   with_server(() => {
-    put_all("a1")
-    oldest = open()
-    for _ in 1..99 { _ = open() }
+    put_all("a1 b1")
+    (first, second) = (open(), open())
+    for session in [first, second] { expect send("a", hide_request(session, "a")) == ok }
 
-    move_clock(-1h)
-    in_use = open()
-    _ = open()
-    expect send("a", page_request(in_use, 0, 1)).starts_with(`{"reply":"page"`)
-    expect is_error(send("a", page_request(oldest, 0, 1)), "unknown_session")
-  })
-}
-
-test "a reply doesn't wait for the requests that were sent after it" {
-  with_server(() => {
-    set_disk_fault(:slow(2s))
-    requests = List.filled_by(10, n => put_news.replace("news", "list{n}") + "\n").join("")
-    expect write_bytes("a", requests, 5s).bytes().utf8_lossy() == "{ok}\n"
+    expect send("a", unhide_request(first, "a")) == ok
+    expect read_to_end(first, 0, 2) == "a1 b1"
+    expect read_to_end(second, 0, 1) == "b1"
+    expect send("a", close_request(first)) == ok
+    expect is_error(send("a", unhide_request(first, "a")), "unknown_session")
   })
 }
 
@@ -585,17 +542,44 @@ test "a list that had run dry doesn't flood the feed after a refresh and a resta
   })
 }
 
-test "when memory is short, a refresh is refused before its session is looked up" {
-  with_server(() => {
-    put_all("a1")
-    session = open()
-    put_all("b1")
-    expect is_error(send("a", refresh_request("nobody's")), "unknown_session")
+// ## Requests that race
 
-    runtime.simulate_memory_shortage(true)
-    expect is_error(send("a", refresh_request("nobody's")), "try_later")
-    expect is_error(send("a", refresh_request(session)), "try_later")
-    expect read_to_end(session, 0, 1) == "a1"
+test "clients that page through one session at once see the same feed" {
+  with_server(() => {
+    put_all("a1 b1 c1")
+    session = open()
+    for i in 0..3 { sign_in("client-{i}") }
+
+    replies = simulate(only: [], () => {
+      tasks.map_index(3, i => send("client-{i}", page_request(session, 0, i + 1)))
+    })
+
+    expect replies.map(reply => ids_in(reply)) == ["a1", "a1 b1", "a1 b1 c1"]
+  })
+}
+
+test "a hide that races with a page comes wholly before or after it" {
+  with_server(() => {
+    put_all("a1 b1 a2 c1")
+    session = open()
+    sign_in("b")
+    (first, hid) = simulate(
+      only: [],
+      () => tasks.all(
+        () => send("a", page_request(session, 0, 2)),
+        () => send("b", hide_request(session, "a")),
+      ),
+    )
+    expect hid == ok
+
+    if ids_in(first) == "a1 b1" {
+      expect send("a", page_request(session, 0, 1))
+        == `{"reply":"page","items":[{"position":0,"hidden":true}],"next":1}`
+      expect ids_in(send("a", page_request(session, 1, 9))) == "b1 c1"
+    } else {
+      expect ids_in(first) == "b1 c1"
+      expect ids_in(send("a", page_request(session, 0, 9))) == "b1 c1"
+    }
   })
 }
 
@@ -622,6 +606,85 @@ test "a refresh that races with a page comes wholly before or after it" {
   })
 }
 
+test "unhides that race with a page come wholly before or after it" {
+  with_server(() => {
+    session = open_and_skip_an_episode()
+    for i in 0..3 { sign_in("client-{i}") }
+
+    undo = unhide_request(session, "a")
+    requests = [page_request(session, 1, 1), undo, undo]
+    replies = simulate(only: [], () => tasks.map_index(3, i => send("client-{i}", requests[i])))
+    expect replies[1] == ok and replies[2] == ok
+    expect (ids_in(replies[0]), read_to_end(session, 1, 3)) is ("a3", "a3 c1") | ("c1", "c1 a3")
+  })
+}
+
+// ## Crashes and disk faults
+
+test "a list is saved, or the client is told that it wasn't" {
+  with_server(() => {
+    expect send("a", put_news) == ok
+    set_disk_fault(:full)
+    expect is_error(send("a", put_news.replace("news", "more")), "try_later")
+    set_disk_fault(:ok)
+    power_loss()
+    start([])
+    expect has_list("news") and not has_list("more")
+  })
+}
+
+test "a rewind still works when the disk is full" {
+  with_server(() => {
+    put_all("a1 b1")
+    session = open()
+    expect ids_in(send("a", page_request(session, 0, 1))) == "a1"
+    set_disk_fault(:full)
+    expect is_error(send("a", page_request(session, 1, 1)), "try_later")
+    expect ids_in(send("a", page_request(session, 0, 1))) == "a1"
+  })
+}
+
+// These run many times, with a crash, a power loss or a disk fault at each write in turn.
+test "whatever fails, a commit is saved whole or not at all, and a confirmed one is kept" {
+  with_server(() => {
+    put_all("a1 b1 c1")
+    session = open()
+    expect ids_in(send("a", page_request(session, 0, 3))) == "a1 b1 c1"
+    reply = simulate(() => send("a", commit_request(session, ["a1", "c1"])))
+
+    reconnect()
+    later = ids_in(send("a", page_request(open(), 0, 9)))
+    expect_whole_or_nothing(reply, ok, later, saved: "b1", unsaved: "a1 b1 c1")
+  })
+}
+
+test "whatever fails, a page that was sent is still there after its creator is hidden" {
+  with_server(() => {
+    put_all("a1 b1 c1")
+    session = open()
+    reply = simulate(() => send("a", page_request(session, 0, 2)))
+
+    reconnect()
+    expect send("a", hide_request(session, "a")) == ok
+    if reply.starts_with(`{"reply":"page"`) {
+      expect ids_in(reply) == "a1 b1"
+      expect ids_in(send("a", page_request(session, 1, 9))) == "b1 c1"
+    }
+  })
+}
+
+test "whatever fails, a confirmed hide is kept" {
+  with_server(() => {
+    put_all("a1 b1")
+    session = open()
+    reply = simulate(() => send("a", hide_request(session, "a")))
+
+    reconnect()
+    later = ids_in(send("a", page_request(session, 0, 9)))
+    expect_whole_or_nothing(reply, ok, later, saved: "b1", unsaved: "a1 b1")
+  })
+}
+
 test "whatever fails, a refresh is saved whole or not at all, and a confirmed one is kept" {
   with_server(() => {
     put_all("a1 b1")
@@ -636,36 +699,61 @@ test "whatever fails, a refresh is saved whole or not at all, and a confirmed on
   })
 }
 
-// ## Unhiding
-
-test "an unhide moves no served video, and outlasts a restart" {
+test "whatever fails, an unhide is saved whole or not at all, and a confirmed one is kept" {
   with_server(() => {
-    put_all("a1 b1 a2 c1")
-    session = open()
-    expect ids_in(send("a", page_request(session, 0, 2))) == "a1 b1"
-    expect send("a", hide_request(session, "a")) == ok
-    expect send("a", page_request(session, 0, 3))
-      == `{"reply":"page","items":[{"position":0,"hidden":true},`
-        + `{"position":1,"video":{"id":"b1","creator":"b"},"list":"all"},`
-        + `{"position":2,"video":{"id":"c1","creator":"c"},"list":"all"}],"next":3}`
-    expect send("a", unhide_request(session, "a")) == ok
+    session = open_and_skip_an_episode()
+    reply = simulate(() => send("a", unhide_request(session, "a")))
 
-    restart()
-    expect read_to_end(session, 0, 4) == "a1 b1 c1 a2"
+    reconnect()
+    later = ids_in(send("a", page_request(session, 0, 9)))
+    expect_whole_or_nothing(reply, ok, later, saved: "b2 a3 c1", unsaved: "b2 c1")
   })
 }
 
-test "an unhide is for one session, which has to exist" {
-  with_server(() => {
-    put_all("a1 b1")
-    (first, second) = (open(), open())
-    for session in [first, second] { expect send("a", hide_request(session, "a")) == ok }
+// ## When memory is short
 
-    expect send("a", unhide_request(first, "a")) == ok
-    expect read_to_end(first, 0, 2) == "a1 b1"
-    expect read_to_end(second, 0, 1) == "b1"
-    expect send("a", close_request(first)) == ok
-    expect is_error(send("a", unhide_request(first, "a")), "unknown_session")
+type Step = read_on | rewind | commit
+
+type Steps = List<Step> where it.size <= 6
+
+// Only a hide or a refresh may add to what a session keeps in memory.
+test "an open session needs no more memory to be read, committed or closed" (steps: Steps) {
+  with_server(() => {
+    put_all("a1 b1 c1 d1 e1 f1")
+    session = open()
+    runtime.simulate_memory_shortage(true)
+    expect is_error(send("a", put_news), "try_later")
+
+    ids: List<Text> = ["a1", "b1", "c1", "d1", "e1", "f1"]
+    var served = 0
+    for step in steps {
+      match step {
+        :read_on => {
+          expect ids_in(send("a", page_request(session, served, 1))) == ids[served]
+          served += 1
+        }
+        :rewind => if served > 0 {
+          expect ids_in(send("a", page_request(session, 0, served))) == ids[..served].join(" ")
+        }
+        :commit => expect send("a", commit_request(session, ids[..served])) == ok
+      }
+    }
+
+    expect send("a", close_request(session)) == ok
+  })
+}
+
+test "when memory is short, a refresh is refused before its session is looked up" {
+  with_server(() => {
+    put_all("a1")
+    session = open()
+    put_all("b1")
+    expect is_error(send("a", refresh_request("nobody's")), "unknown_session")
+
+    runtime.simulate_memory_shortage(true)
+    expect is_error(send("a", refresh_request("nobody's")), "try_later")
+    expect is_error(send("a", refresh_request(session)), "try_later")
+    expect read_to_end(session, 0, 1) == "a1"
   })
 }
 
@@ -678,94 +766,15 @@ test "an unhide works when memory is short" {
   })
 }
 
-test "unhides that race with a page come wholly before or after it" {
-  with_server(() => {
-    session = open_and_skip_an_episode()
-    for i in 0..3 { sign_in("client-{i}") }
-
-    undo = unhide_request(session, "a")
-    requests = [page_request(session, 1, 1), undo, undo]
-    replies = simulate(only: [], () => tasks.map_index(3, i => send("client-{i}", requests[i])))
-    expect replies[1] == ok and replies[2] == ok
-    expect (ids_in(replies[0]), read_to_end(session, 1, 3)) is ("a3", "a3 c1") | ("c1", "c1 a3")
-  })
-}
-
-test "whatever fails, an unhide is saved whole or not at all, and a confirmed one is kept" {
-  with_server(() => {
-    session = open_and_skip_an_episode()
-    reply = simulate(() => send("a", unhide_request(session, "a")))
-
-    reconnect()
-    later = ids_in(send("a", page_request(session, 0, 9)))
-    expect_whole_or_nothing(reply, ok, later, saved: "b2 a3 c1", unsaved: "b2 c1")
-  })
-}
-
-// ## Long lines
-
-test "a long line is read whole, whether or not memory is short" {
+test "a session expires on time when memory is short, also after a restart" {
   with_server(() => {
     put_all("a1")
     session = open()
-    expect read_to_end(session, 0, 1) == "a1"
-    runtime.simulate_memory_shortage(each(false, true))
-    for size in [8_191, 8_192, 8_193, 16_384, 100_000] {
-      expect send("a", commit_request(session, ["a1"]).pad_end(size)) == ok
-    }
-  })
-}
-
-test "with memory to spare, a long line doesn't wait for one that has stalled" {
-  with_server(() => {
-    stall("b")
-    expect send("a", put_news.pad_end(100_000)) == ok
-  })
-}
-
-test "when memory is short, only long lines wait for stalled ones, and they still get a reply" {
-  with_server(() => {
-    put_all("a1")
-    session = open()
-    sign_in("long")
     runtime.simulate_memory_shortage(true)
-    for connection in ["b", "c"] { stall(connection) }
-
-    expect write_bytes("long", " ".repeat(20_000), 1s).bytes().is_empty()
-    expect read_to_end(session, 0, 1) == "a1"
-
-    // Each stalled line is given 30 s, and so is this one, from when its turn comes.
-    wait(70s)
-    expect send("long", commit_request(session, ["a1"])) == ok
-    for connection in ["b", "c"] { expect write_bytes(connection, "", 1s).is_closed() }
-  })
-}
-
-test "a long line has 30 s in all to arrive" {
-  with_server(() => {
-    for _ in 0..2 {
-      expect not write_bytes("a", " ".repeat(20_000), 12s).is_closed()
-    }
-
-    expect write_bytes("a", " ".repeat(40_000), 12s).is_closed()
-  })
-}
-
-// ## Rules' names
-
-test "two rules can't have one name, and names are compared byte for byte" {
-  with_server(() => {
-    videos = `[{"id":"a1","creator":"al","topic":"news"},{"id":"a2","creator":"al","topic":"news"}]`
-    expect send("a", `{"op":"put_list","list":"x","videos":` + videos + `}`) == ok
-    (first, second) = (optional(gap), Rule { ..optional(mix), name: "gap" })
-
-    refusal = send("a", open_request(sources: [("x", 1)], rules: [first, second]))
-    expect is_error(refusal, "bad_request")
-    expect json.parse(refusal).at("message").text().contains("gap")
-
-    session = open(sources: [("x", 1)], rules: [first, Rule { ..second, name: "Gap" }])
-    page = send("a", page_request(session, 0, 10))
-    expect ids_in(page) == "a1 a2" and page.count("relaxed") == 1
-    expect page.contains(`"relaxed":["gap","Gap"]}],"next":2`)
+    move_clock(24h - 1m)
+    restart()
+    expect ids_in(send("a", page_request(session, 0, 1))) == "a1"
+    wait(1m + 5s)
+    expect is_error(send("a", page_request(session, 0, 1)), "unknown_session")
   })
 }
