@@ -1,21 +1,14 @@
-import ./plan { Source }
 import ./samples
+import ./state { with_session }
 
 // A full State has no room left to share, and here hides have room for one.
 const full = Room { shared: 0, hides: 128 }
 
 const spare = Room { shared: 1 << 20, hides: 0 }
 
-const session = `"session":"s"`
+const videos = "a1 b1/s1 c2/s2"
 
-// Has a list "all", and a session "s" that has served a1 and hidden nobody.
-fn with_session() -> State {
-  var state = State.new()
-  state.put_list("all", samples.ranking("a1 b1/s1 c2/s2"))
-  state.open("s", "ann", [Source { list: "all", share: 1 }], [], Moment.epoch())
-  _ = state.page("s", 0, 1)
-  state
-}
+const session = `"session":"s"`
 
 // Returns the code that the request is refused with, if it is. `fields` follow its op.
 fn State.refusal(edit self, room: Room, op: Str, fields: Str) -> problem.Code? {
@@ -32,13 +25,15 @@ test "a full State takes no more videos, and one that isn't full does" {
     ("open", `"viewer":"bo","sources":[{"list":"all","share":1}]`),
     ("refresh", session),
   )
-  var state = with_session()
+  var state = with_session(videos)
+  _ = state.page("s", 0, 1)
   expect state.refusal(Room { ..full, shared: state.memory_size() }, op, fields) == :try_later
   expect state.refusal(Room { ..full, shared: state.memory_size() + 1 }, op, fields) is none
 }
 
 test "in a full State, a hide is refused only if it's new and hides have used their own room" {
-  var state = with_session()
+  var state = with_session(videos)
+  _ = state.page("s", 0, 1)
   expect state.refusal(full, "hide", session + `,"creator":"a"`) is none
   expect state.refusal(full, "hide", session + `,"creator":"b"`) == :try_later
   expect state.refusal(spare, "hide", session + `,"creator":"b"`) is none
@@ -47,7 +42,8 @@ test "in a full State, a hide is refused only if it's new and hides have used th
 }
 
 test "the other requests need no room, and add nothing" {
-  var state = with_session()
+  var state = with_session(videos)
+  _ = state.page("s", 0, 1)
   for creator in ["b", "x", "y"] { state.hide("s", creator) }
 
   _ = state.page("s", 1, 1)
@@ -64,7 +60,8 @@ test "the other requests need no room, and add nothing" {
 }
 
 test "videos count in a list and again in a session, and all of the room comes back" {
-  var state = with_session()
+  var state = with_session(videos)
+  _ = state.page("s", 0, 1)
   before = state.memory_size()
   state.put_list("all", samples.ranking(List.filled_by(100, n => "v{n}").join(" ")))
   with_list = state.memory_size()
