@@ -68,6 +68,11 @@ fn count_saved_rows() -> List<Size> {
 
 const put_news = `{"op":"put_list","list":"news","videos":[{"id":"a1","creator":"a"}]}`
 
+fn put_request(name: Str, videos: Str) -> Text {
+  request = json.object().put("op", "put_list").put("list", name)
+  request.put("videos", samples.ranking(videos)).finish()
+}
+
 // Each source is a list and its share. Like a client, this leaves out the optional fields that it
 // doesn't need.
 fn open_request(
@@ -163,10 +168,7 @@ fn expect_whole_or_nothing(reply: Str, confirmation: Str, found: Str, saved: Str
 // Saves the videos as the list "all".
 fn put_all(videos: Str) { put_list("all", videos) }
 
-fn put_list(name: Str, videos: Str) {
-  request = json.object().put("op", "put_list").put("list", name)
-  expect send("a", request.put("videos", samples.ranking(videos)).finish()) == ok
-}
+fn put_list(name: Str, videos: Str) { expect send("a", put_request(name, videos)) == ok }
 
 // Returns the new session's id.
 fn open(viewer: Str = "ann", sources: [(Str, Int)] = [("all", 1)], rules: Rules = []) -> Text {
@@ -237,6 +239,15 @@ test "a bad request is refused, and the connection stays open" {
   })
 }
 
+test "a name's limit is in bytes, and a list may be empty" {
+  with_server(() => {
+    name = "é".repeat(32)
+    expect send("a", put_request(name, "")) == ok
+    expect is_error(send("a", put_request(name + "a", "")), "bad_request")
+    expect send("a", put_news) == ok
+  })
+}
+
 test "a line that isn't JSON closes the connection, and the lines after it aren't run" {
   with_server(() => {
     reply = write_bytes("a", "HELLO\n{put_news}\n", 1s)
@@ -251,6 +262,20 @@ test "a reply doesn't wait for the requests that were sent after it" {
     set_disk_fault(:slow(2s))
     requests = List.filled_by(10, n => put_news.replace("news", "list{n}") + "\n").join("")
     expect write_bytes("a", requests, 5s).bytes().utf8_lossy() == "{ok}\n"
+  })
+}
+
+test "an idle connection is closed without a word after five minutes, and its session goes on" {
+  with_server(() => {
+    put_all("a1")
+    session = open()
+    almost = write_bytes("a", "", 5m - 2s)
+    expect almost.bytes().is_empty() and not almost.is_closed()
+    after = write_bytes("a", "", 4s)
+    expect after.bytes().is_empty() and after.is_closed()
+
+    sign_in("b")
+    expect ids_in(send("b", page_request(session, 0, 1))) == "a1"
   })
 }
 
@@ -425,12 +450,33 @@ test "spacing holds from one page to the next, and a blocked feed says so" {
   })
 }
 
+test "a rule for just one creator doesn't space out the others" {
+  with_server(() => {
+    put_all("a1 a2 b1 b2 b3")
+    session = open(rules: [Rule { ..gap, only: "a" }])
+    expect read_to_end(session, 0, 5) == "a1 b1 a2 b2 b3"
+  })
+}
+
 test "a video says which rules were relaxed for it, on a rewind too" {
   with_server(() => {
     put_all("a1:x a2:y")
     session = open(rules: [optional(gap), optional(mix)])
     expect ids_in(send("a", page_request(session, 0, 2))) == "a1 a2"
     expect send("a", page_request(session, 1, 1)).ends_with(`"relaxed":["gap"]}],"next":2}`)
+  })
+}
+
+// ## Commits
+
+test "a commit may be empty, and committing just a later episode leaves the earlier one to come" {
+  with_server(() => {
+    put_all("a1/s1 a2/s2")
+    session = open()
+    expect read_to_end(session, 0, 2) == "a1 a2"
+    expect send("a", commit_request(session, [])) == ok
+    expect send("a", commit_request(session, ["a2"])) == ok
+    expect read_to_end(open(), 0, 1) == "a1"
   })
 }
 
@@ -453,6 +499,20 @@ test "a blocked feed goes on after a hide and a restart" {
     expect send("b", page_request(session, 1, 10)) == `{"reply":"page","items":[` + rest
     expect send("b", page_request(session, 0, 10))
       == `{"reply":"page","items":[{"position":0,"hidden":true},` + rest
+  })
+}
+
+test "a served video still counts toward its topic once its creator is hidden" {
+  with_server(() => {
+    put_all("a1:news b1:news c1")
+    session = open(rules: [mix])
+    expect ids_in(send("a", page_request(session, 0, 1))) == "a1"
+    expect send("a", hide_request(session, "a")) == ok
+    expect send("a", page_request(session, 0, 10))
+      == `{"reply":"page","items":[{"position":0,"hidden":true},`
+        + `{"position":1,"video":{"id":"c1","creator":"c"},"list":"all"},`
+        + `{"position":2,"video":{"id":"b1","creator":"b","topic":"news"},"list":"all"}],`
+        + `"next":3,"end":{"reason":"exhausted"}}`
   })
 }
 
@@ -539,6 +599,19 @@ test "a list that had run dry doesn't flood the feed after a refresh and a resta
     expect send("a", refresh_request(session)) == refreshed(6, 6)
     restart()
     expect read_to_end(session, 6, 12) == "b2 a6 b3 a7 b4 a8"
+  })
+}
+
+test "a refresh after an unhide stops the list that waited from catching up in one run" {
+  with_server(() => {
+    put_list("x", "a1 a2 a3 a4 a5 a6")
+    put_list("y", "b1 b2 b3")
+    session = open(sources: [("x", 1), ("y", 1)])
+    expect send("a", hide_request(session, "b")) == ok
+    expect ids_in(send("a", page_request(session, 0, 3))) == "a1 a2 a3"
+    expect send("a", unhide_request(session, "b")) == ok
+    expect send("a", refresh_request(session)) == refreshed(3, 6)
+    expect read_to_end(session, 3, 9) == "b1 a4 b2 a5 b3 a6"
   })
 }
 
