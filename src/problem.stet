@@ -13,3 +13,5 @@ pub type Code =
   | session_full  // The session has served too much to refresh, or hidden too many to hide more.
   | try_later  // The server is full or busy, and nothing was changed.
   | unconfirmed  // The change may or may not have been saved.
+
+pub const memory_is_short = Problem { code: :try_later, message: "memory is short" }

@@ -7,13 +7,12 @@ import server/auth_throttle
 import server/config
 import server/listener
 import server/rules
-import server/saved_state { Tx }
 import server/slots
-import ./memory { Room }
-import ./problem { Problem }
-import ./protocol { Greeting, Opened, Reply, Request }
-import ./state { State, database }
-import ./video { Name }
+import ./admission
+import ./memory
+import ./problem { Problem, memory_is_short }
+import ./protocol { Greeting, Reply, Request }
+import ./state { database }
 
 const max_greeting_size = 1_024
 const short_line_size = 8 << 10  // The commit of a whole page fits.
@@ -24,7 +23,6 @@ const page_reply_size = 256 << 10
 const parsed_size_per_byte = 12
 const session_rows_size = 8 << 20
 
-const memory_is_short = Problem { code: :try_later, message: "memory is short" }
 const may_be_saved = Problem { code: :unconfirmed, message: "the change may have been saved" }
 
 pub const options: listener.Options = listener.Options {
@@ -128,7 +126,7 @@ fn save(request: Request) -> Reply fails Problem {
   room = memory.room(database.state().memory_size())
   database.change(
     rules.no_caller(),
-    (state, tx) => run_within(room, edit state, edit tx, request),
+    (state, tx) => admission.apply_if_room(room, edit state, edit tx, request),
   ) catch error.Error(e) {
     Log.line("can't save a change: {e}")
     if e.had_no_effect() {
@@ -137,106 +135,6 @@ fn save(request: Request) -> Reply fails Problem {
 
     fail may_be_saved
   }
-}
-
-// Refuses what would add to a full State, which leaves room for the open sessions to go on. This is
-// part of the change, so that requests which arrive together can't all take the same room.
-fn run_within(room: Room, edit state: State, edit tx: Tx, request: Request) -> Reply fails Problem {
-  is_full = state.memory_size() >= room.shared
-  if is_full and request is :put_list(_) | :open(_) | :refresh(_) { fail memory_is_short }
-
-  hides_allowed = max(state.hides_size(), room.hides)
-  reply = run(edit state, edit tx, request)
-  if is_full and state.hides_size() > hides_allowed { fail memory_is_short }
-  reply
-}
-
-// Edits a draft of the State, which is discarded if the request is refused.
-fn run(edit state: State, edit tx: Tx, request: Request) -> Reply fails Problem {
-  // Only a commit makes a video count as seen.
-  claim if request is not :commit(_) {
-    every viewer: Name {
-      every video: Name {
-        state.has_seen(viewer, video) == (old state).has_seen(viewer, video)
-      }
-    }
-  }
-
-  // A list is what was last put under its name, until it's removed.
-  claim every name: Name {
-    state.list_named(name) == match request {
-      :put_list(put) if put.list == name => some(put.videos)
-      :remove_list(remove) if remove.list == name => none
-      else => (old state).list_named(name)
-    }
-  }
-
-  // No request ends a session but its own close, or an open for its viewer.
-  claim every viewer: Name {
-    every id: Text {
-      if (old state).is_session_of(viewer, id) and not state.is_session_of(viewer, id) {
-        (request is :close(close) and close.session == id)
-          or (request is :open(open) and open.viewer == viewer)
-      }
-    }
-  }
-
-  // Only a page fills positions, so none gets around the blend's rules or misses a hide.
-  claim every id: Text {
-    every position: Int {
-      if state.has_position(id, position) and not (old state).has_position(id, position) {
-        request is :page(get) and get.session == id
-      }
-    }
-  }
-
-  // Only its own refresh or unhide changes what a session has pinned, and only a refresh its
-  // counts.
-  claim every id: Text {
-    if (old state).plan_of(id) is some(was) and state.plan_of(id) is some(now) and now != was {
-      (request is :refresh(refresh) and refresh.session == id)
-        or (request is :unhide(unhide) and unhide.session == id and now.forfeits == was.forfeits)
-    }
-  }
-
-  // A creator is hidden only if the client asked, so nothing else lets an episode be skipped.
-  claim every id: Text {
-    every creator: Name {
-      if state.is_hidden(id, creator) and not (old state).is_hidden(id, creator) {
-        request is :hide(hide) and hide.session == id and hide.creator == creator
-      }
-    }
-  }
-
-  // While a session lasts, nothing undoes a hide but an unhide of that creator in that session.
-  claim every viewer: Name {
-    every id: Text {
-      every creator: Name {
-        if state.is_session_of(viewer, id) and (old state).is_hidden(id, creator) {
-          state.is_hidden(id, creator)
-            or (request is :unhide(unhide) and unhide.session == id and unhide.creator == creator)
-        }
-      }
-    }
-  }
-
-  match request {
-    :put_list(put) => state.put_list(put.list, put.videos)
-    :remove_list(remove) => state.remove_list(remove.list)
-    :open(open) => {
-      session = tx.new_id()
-      state.open(session, open.viewer, open.sources, open.rules, tx.now)
-      return :opened(Opened { session })
-    }
-    :page(get) => return :page(state.page(get.session, get.cursor, get.size))
-    :refresh(refresh) => return :refreshed(state.refresh(refresh.session))
-    :hide(hide) => state.hide(hide.session, hide.creator)
-    :unhide(unhide) => state.unhide(unhide.session, unhide.creator)
-    :commit(commit) => state.commit(commit.session, commit.videos)
-    :close(close) => state.close(close.session)
-  }
-
-  :ok
 }
 
 pub fn send_goodbye(socket: net.Conn, reason: listener.EndReason) {

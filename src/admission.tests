@@ -14,7 +14,7 @@ const session = `"session":"s"`
 fn State.refusal(edit self, room: Room, op: Str, fields: Str) -> problem.Code? {
   var draft = copy self, tx = saved_state.fake_tx("", Moment.epoch())
   request = protocol.parse(`{"op":"` + op + `",` + fields + `}`)
-  _ = run_within(room, edit draft, edit tx, request) catch refused { return refused.code }
+  _ = apply_if_room(room, edit draft, edit tx, request) catch refused { return refused.code }
   self = draft
   none
 }
