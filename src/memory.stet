@@ -14,6 +14,11 @@ const margin = 22 << 20
 // largest are a close of the longest session, and a commit of all that it has served.
 const largest_change_size = 40 << 20
 
+// About how much memory a request holds while it waits for the store and the disk.
+const page_reply_size = 256 << 10
+const parsed_size_per_byte = 12
+const session_rows_size = 8 << 20
+
 // Only a test has no limit.
 fn limit() -> Int { runtime.read(:memory_limit) else (1 << 50) }
 
@@ -51,9 +56,23 @@ pub fn can_take(bytes: Size) -> Bool {
   in_use() + bytes < Split.large.of(limit()) or bytes < (Split.calls.of(limit()) - in_use()) / 8
 }
 
-// Runs `f`, which holds up to `bytes`, once that fits beside the others at its stage, or it's alone
-// there. Returns none, without running it, if the server is stopping.
-pub fn in_turn<R, E>(stage: Str, bytes: Size, f: fn() -> R fails E) -> R? fails E {
-  // A call that's larger than the slots' maximum would run alone too, but is slow to get its turn.
-  slots.run_when_free_by_size(stage, bytes, max(allowance(), bytes), forever, f)
+// Where a request may wait for memory, in the order that it comes to them. It keeps each turn until
+// it has its reply.
+pub type Stage =
+  | long_line        // A line that isn't short is read, while memory isn't ample.
+  | request(Size)    // Any line, of this many bytes, is parsed and carried out.
+  | session_rewrite  // A request that may replace a session's plan or hides is saved.
+
+// Runs `f` when its turn comes. Returns none, without running it, if the server is stopping.
+pub fn in_turn<R, E>(stage: Stage, f: fn() -> R fails E) -> R? fails E {
+  (queue, bytes) = match stage {
+    // A line's size isn't known until it has been read, so these go one at a time.
+    :long_line => return slots.run_when_free("long lines", () => 1, forever, f)
+    :request(line_size) => ("requests", page_reply_size + parsed_size_per_byte * line_size)
+    :session_rewrite => ("sessions", session_rows_size)
+  }
+
+  // Its turn comes once it fits beside the others at its stage, or it's alone there. A call that's
+  // larger than the slots' maximum would run alone too, but is slow to get its turn.
+  slots.run_when_free_by_size(queue, bytes, max(allowance(), bytes), forever, f)
 }

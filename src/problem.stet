@@ -15,3 +15,4 @@ pub type Code =
   | unconfirmed  // The change may or may not have been saved.
 
 pub const memory_is_short = Problem { code: :try_later, message: "memory is short" }
+pub const may_be_saved = Problem { code: :unconfirmed, message: "the change may have been saved" }

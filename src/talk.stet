@@ -1,29 +1,19 @@
-// Handles one connection. A request gets its reply only once its change is safely on disk.
-import error
+// Handles one connection: signs it in, reads its lines and sends their replies. answer.stet works
+// out each reply.
 import json
 import net
 import tasks
 import server/auth_throttle
 import server/config
 import server/listener
-import server/rules
-import server/slots
-import ./admission
+import ./answer
 import ./memory
 import ./problem { Problem, memory_is_short }
-import ./protocol { Greeting, Reply, Request }
-import ./state { database }
+import ./protocol { Greeting, Reply }
 
 const max_greeting_size = 1_024
 const short_line_size = 8 << 10  // The commit of a whole page fits.
 const max_line_size = 4 << 20    // The longest list fits, even if its names are all escapes.
-
-// About how much memory a request holds while it waits for the store and the disk.
-const page_reply_size = 256 << 10
-const parsed_size_per_byte = 12
-const session_rows_size = 8 << 20
-
-const may_be_saved = Problem { code: :unconfirmed, message: "the change may have been saved" }
 
 pub const options: listener.Options = listener.Options {
   idle_timeout: 5m,
@@ -44,7 +34,7 @@ pub fn handle_connection(edit connection: listener.Connection, tokens: config.To
   loop {
     connection.flush()      // The next request may be here already, and may take a while.
     connection.mark_idle()  // A shutdown doesn't wait for a connection that is between requests.
-    reply = next_reply(edit connection)
+    reply = read_and_answer(edit connection)
     connection.send(reply.line())
 
     // The client may be speaking another protocol, so its later lines mustn't run as requests.
@@ -65,20 +55,20 @@ fn sign_in(socket: net.Conn, line: [u8], tokens: config.Tokens) fails Problem {
   }
 }
 
-// Reads the next request and carries it out. Unless memory is ample, long lines take turns, and the
-// rest of each waits in the network meanwhile.
-fn next_reply(edit connection: listener.Connection) -> Reply {
+// Unless memory is ample, a long line waits for its turn, and the rest of it stays in the network
+// meanwhile.
+fn read_and_answer(edit connection: listener.Connection) -> Reply {
   if read_line_while(edit connection, _ => memory.is_ample()) is some(line) {
-    return reply_to(line)
+    return answer.to_line(line)
   }
 
-  slots.run_when_free("long lines", () => 1, forever, () => {
+  memory.in_turn(:long_line, () => {
     // The wait doesn't count toward the time that a request may take to arrive.
     connection.mark_idle()
 
     // A line takes a buffer that may have doubled, and then a copy.
     if read_line_while(edit connection, size => memory.can_take(3 * size)) is some(line) {
-      return reply_to(line)
+      return answer.to_line(line)
     }
 
     connection.skip_line()
@@ -97,43 +87,6 @@ fn read_line_while(edit connection: listener.Connection, has_room: fn(Size) -> B
       if not has_room(size) { return none }
       continue
     }
-  }
-}
-
-// The request runs apart from its connection, which can then reply even if memory runs out.
-fn reply_to(line: [u8]) -> Reply {
-  memory.in_turn("requests", page_reply_size + parsed_size_per_byte * line.size, () => {
-    tasks.isolated(() => {
-      respond(protocol.parse(line)) catch problem { Reply.error(problem) }
-    }) catch tasks.StopReport(stop) {
-      if stop.reason is not :memory { fail listener.EndReason.aborted }
-      Reply.error(if stop.had_side_effect { may_be_saved } else { memory_is_short })
-    }
-  }) else Reply.error(memory_is_short)
-}
-
-fn respond(request: Request) -> Reply fails Problem {
-  match request {
-    :put_list(_) | :remove_list(_) | :page(_) | :commit(_) => save(request)
-
-    // However short the line is, these may replace a whole plan or all of a session's hides.
-    :open(_) | :refresh(_) | :hide(_) | :unhide(_) | :close(_) =>
-      memory.in_turn("sessions", session_rows_size, () => save(request)) else fail memory_is_short
-  }
-}
-
-fn save(request: Request) -> Reply fails Problem {
-  room = memory.room(database.state().memory_size())
-  database.change(
-    rules.no_caller(),
-    (state, tx) => admission.apply_if_room(room, edit state, edit tx, request),
-  ) catch error.Error(e) {
-    Log.line("can't save a change: {e}")
-    if e.had_no_effect() {
-      fail Problem { code: :try_later, message: "nothing was changed" }
-    }
-
-    fail may_be_saved
   }
 }
 
