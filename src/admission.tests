@@ -27,8 +27,8 @@ test "a full State takes no more videos, and one that isn't full does" {
   )
   var state = with_session(videos)
   _ = state.page("s", 0, 1)
-  expect state.refusal(Room { ..full, shared: state.memory_size() }, op, fields) == :try_later
-  expect state.refusal(Room { ..full, shared: state.memory_size() + 1 }, op, fields) is none
+  expect state.refusal(Room { ..full, shared: state.memory_bytes() }, op, fields) == :try_later
+  expect state.refusal(Room { ..full, shared: state.memory_bytes() + 1 }, op, fields) is none
 }
 
 test "in a full State, a hide is refused only if it's new and hides have used their own room" {
@@ -54,22 +54,22 @@ test "the other requests need no room, and add nothing" {
     ("close", session),
     ("remove_list", `"list":"all"`),
   )
-  before = state.memory_size()
+  before = state.memory_bytes()
   expect state.refusal(Room { shared: 0, hides: 0 }, op, fields) is none
-  expect state.memory_size() <= before
+  expect state.memory_bytes() <= before
 }
 
 test "videos count in a list and again in a session, and all of the room comes back" {
   var state = with_session(videos)
   _ = state.page("s", 0, 1)
-  before = state.memory_size()
+  before = state.memory_bytes()
   state.put_list("all", samples.ranking(List.filled_by(100, n => "v{n}").join(" ")))
-  with_list = state.memory_size()
+  with_list = state.memory_bytes()
   _ = state.refresh("s")
-  expect before + 10_000 < with_list and with_list + 10_000 < state.memory_size()
+  expect before + 10_000 < with_list and with_list + 10_000 < state.memory_bytes()
 
   state.hide("s", "b")
   state.close("s")
   state.remove_list("all")
-  expect state.memory_size() == 0
+  expect state.memory_bytes() == 0
 }

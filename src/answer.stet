@@ -37,7 +37,7 @@ fn may_rewrite_session(request: Request) -> Bool {
 
 // Runs the request as one change of the store, and waits for the disk.
 fn save(request: Request) -> Reply fails Problem {
-  room = memory.room(database.state().memory_size())
+  room = memory.room(database.state().memory_bytes())
   database.change(
     rules.no_caller(),
     (state, tx) => admission.apply_if_room(room, edit state, edit tx, request),

@@ -12,12 +12,12 @@ const margin = 22 << 20
 
 // The most that a change needs while it runs, which the store lets only one do at a time. The
 // largest are a close of the longest session, and a commit of all that it has served.
-const largest_change_size = 40 << 20
+const largest_change_bytes = 40 << 20
 
 // About how much memory a request holds while it waits for the store and the disk.
-const page_reply_size = 256 << 10
+const page_reply_bytes = 256 << 10
 const parsed_size_per_byte = 12
-const session_rows_size = 8 << 20
+const session_rows_bytes = 8 << 20
 
 // Only a test has no limit.
 fn limit() -> Int { runtime.read(:memory_limit) else (1 << 50) }
@@ -28,7 +28,7 @@ fn long_lived() -> Int { runtime.read(:memory_long_lived) else 0 }
 // The runtime's figure is a sample, so it may be behind the other.
 fn in_use() -> Int { max(runtime.read(:memory) else 0, long_lived()) }
 
-// Both are in bytes, as `State.memory_size` counts them.
+// Both are in bytes, as `State.memory_bytes` counts them.
 pub data Room {
   shared: Int,  // Once the State is this large, it's full.
   hides: Int,   // Hides may take this much, even if it's full.
@@ -36,16 +36,16 @@ pub data Room {
 
 // The State's own size decides, since memory in use would look too low after a restart, while the
 // caches are empty. But that size is an estimate, and the caches may be large, so both are tested.
-pub fn room(state_size: Int) -> Room {
-  left_for_state = limit() / 2 - margin - min(state_size, long_lived())
+pub fn room(state_bytes: Int) -> Room {
+  left_for_state = limit() / 2 - margin - min(state_bytes, long_lived())
   left_with_caches = limit() / 5 * 3 - margin - long_lived()
-  Room { shared: state_size + min(left_for_state, left_with_caches), hides: limit() / 50 }
+  Room { shared: state_bytes + min(left_for_state, left_with_caches), hides: limit() / 50 }
 }
 
 // How much the requests at one stage may hold between them. It's a small part of what's spare,
 // since there are three stages, and the State may grow while they wait.
 fn allowance() -> Size {
-  max(Split.large.of(limit()) - largest_change_size - long_lived(), 0) / 4
+  max(Split.large.of(limit()) - largest_change_bytes - long_lived(), 0) / 4
 }
 
 // Whether the connections hold so little that they can all go on reading.
@@ -68,8 +68,8 @@ pub fn in_turn<R, E>(stage: Stage, f: fn() -> R fails E) -> R? fails E {
   (queue, bytes) = match stage {
     // A line's size isn't known until it has been read, so these go one at a time.
     :long_line => return slots.run_when_free("long lines", () => 1, forever, f)
-    :request(line_size) => ("requests", page_reply_size + parsed_size_per_byte * line_size)
-    :session_rewrite => ("sessions", session_rows_size)
+    :request(line_bytes) => ("requests", page_reply_bytes + parsed_size_per_byte * line_bytes)
+    :session_rewrite => ("sessions", session_rows_bytes)
   }
 
   // Its turn comes once it fits beside the others at its stage, or it's alone there. A call that's

@@ -8,9 +8,9 @@ import ./soundness { is_sound }
 import ./spacing
 import ./video { Name, Video }
 
-const max_page_size = 100
+const max_page_items = 100
 
-pub type PageSize = Int where 1 <= it <= max_page_size
+pub type PageSize = Int where 1 <= it <= max_page_items
 
 // A position whose creator was hidden after it was served has only `position` and `hidden`.
 pub data Item {

@@ -17,15 +17,15 @@ import ./video { Name, Ranking }
 const session_lifetime = 24h
 const max_sessions_per_viewer = 100
 const max_hidden_creators = 16_000
-const full_feed_size = 16_000  // A session that has served this many can't be refreshed.
+const full_feed_positions = 16_000  // A session that has served this many can't be refreshed.
 
 // About how many bytes of memory each takes, apart from any videos.
-const list_size = 200
-const session_size = 500
-const hide_size = 128
+const list_bytes = 200
+const session_bytes = 500
+const hide_bytes = 128
 
 // No session counts as less. A small one then needs no index entry, which would add a tenth to it.
-const least_session_size = 3_000
+const least_session_bytes = 3_000
 
 const total = 0  // An index that only adds up an amount has just this key.
 
@@ -35,7 +35,7 @@ data ListIndexes { bytes: store.Index<Int> }
 
 ListIndexes is store.Indexes<Name, RankedList> {
   fn add_keys(edit self, _name: Name, list: RankedList) {
-    @bytes.add_amount(total, list_size + list.videos.sum(each => each.memory_size()))
+    @bytes.add_amount(total, list_bytes + list.videos.sum(each => each.memory_bytes()))
   }
 }
 
@@ -43,8 +43,8 @@ data PlanIndexes { extra_bytes: store.Index<Int> }
 
 PlanIndexes is store.Indexes<Text, Plan> {
   fn add_keys(edit self, _id: Text, pinned: Plan) {
-    size = session_size + pinned.candidates.sum(each => each.video.memory_size())
-    if size > least_session_size { @extra_bytes.add_amount(total, size - least_session_size) }
+    size = session_bytes + pinned.candidates.sum(each => each.video.memory_bytes())
+    if size > least_session_bytes { @extra_bytes.add_amount(total, size - least_session_bytes) }
   }
 }
 
@@ -149,12 +149,12 @@ pub State is saved_state.Stored {
 }
 
 // About how many bytes of memory the lists and sessions take, with their hides.
-pub fn State.memory_size(self) -> Int {
-  plans = least_session_size * @plans.size() + @plans.sum_by(it => it.extra_bytes, total)
-  @lists.sum_by(it => it.bytes, total) + plans + @hides_size()
+pub fn State.memory_bytes(self) -> Int {
+  plans = least_session_bytes * @plans.size() + @plans.sum_by(it => it.extra_bytes, total)
+  @lists.sum_by(it => it.bytes, total) + plans + @hides_bytes()
 }
 
-pub fn State.hides_size(self) -> Int { hide_size * @sessions.sum_by(it => it.hides, total) }
+pub fn State.hides_bytes(self) -> Int { hide_bytes * @sessions.sum_by(it => it.hides, total) }
 
 pub spec fn State.list_named(self, name: Name) -> Ranking? { @lists.row(name)?.videos }
 
@@ -420,7 +420,7 @@ pub fn State.refresh(edit self, id: Str) -> Refreshed fails Problem {
   prove if @is_valid() { @is_valid_at(id) }
   session = @session(id)
   feed = @feed(id)
-  if feed.size >= full_feed_size {
+  if feed.size >= full_feed_positions {
     fail Problem { code: :session_full, message: "this session has served too much to go on" }
   }
 

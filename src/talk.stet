@@ -11,21 +11,21 @@ import ./memory
 import ./problem { Problem, memory_is_short }
 import ./protocol { Greeting, Reply }
 
-const max_greeting_size = 1_024
-const short_line_size = 8 << 10  // The commit of a whole page fits.
-const max_line_size = 4 << 20    // The longest list fits, even if its names are all escapes.
+const max_greeting_bytes = 1_024
+const short_line_bytes = 8 << 10  // The commit of a whole page fits.
+const max_line_bytes = 4 << 20    // The longest list fits, even if its names are all escapes.
 
 pub const options: listener.Options = listener.Options {
   idle_timeout: 5m,
   request_read_timeout: 30s,
   shutdown_timeout: 4s,
   memory_per_connection: 64 << 10,  // so that they all fit, even if each has a request waiting
-  limits: tasks.Limits { cpu: :per_slice(10s), memory: 16 * max_line_size },
+  limits: tasks.Limits { cpu: :per_slice(10s), memory: 16 * max_line_bytes },
 }
 
 pub fn handle_connection(edit connection: listener.Connection, tokens: config.Tokens) {
   connection.mark_idle()
-  greeting = connection.read_line(max_greeting_size)
+  greeting = connection.read_line(max_greeting_bytes)
   sign_in(connection.socket, greeting, tokens) catch problem {
     return connection.send(Reply.error(problem).line())
   }
@@ -79,11 +79,11 @@ fn read_and_answer(edit connection: listener.Connection) -> Reply {
 // Reads a line that isn't short in steps, and asks `has_room` before each. If that refuses, this
 // returns none and consumes nothing.
 fn read_line_while(edit connection: listener.Connection, has_room: fn(Size) -> Bool) -> List<u8>? {
-  var size = short_line_size
+  var size = short_line_bytes
   loop {
     return connection.read_line(size) catch :too_long {
-      if size == max_line_size { fail listener.EndReason.too_long }
-      size = min(2 * size, max_line_size)
+      if size == max_line_bytes { fail listener.EndReason.too_long }
+      size = min(2 * size, max_line_bytes)
       if not has_room(size) { return none }
       continue
     }

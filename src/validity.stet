@@ -1,11 +1,11 @@
 // What's true of the saved data, and of each change to it. Nothing here runs in the server.
 part of state
 
-const max_feed_size = 1 << 48  // No list is longer.
+const max_feed_positions = 1 << 48  // No list is longer.
 
 // Whether the session's saved positions are just these, numbered from 0 with no gaps.
 spec fn State.has_feed(self, id: Str, feed: [Candidate]) -> Bool {
-  feed.size <= max_feed_size
+  feed.size <= max_feed_positions
     and every position: Int { @served.row((id, position)) == feed.get(position) }
 }
 
@@ -15,9 +15,9 @@ spec fn State.feed_of(self, id: Str) -> List<Candidate> { feed_from(@served, id,
 spec fn feed_from(served: Positions, id: Str, start: Int) -> List<Candidate> {
   opaque
 
-  decreases max_feed_size - start
+  decreases max_feed_positions - start
 
-  if not (0 <= start < max_feed_size) { return [] }
+  if not (0 <= start < max_feed_positions) { return [] }
   entry = served.row((id, start)) else return []
   [entry] + feed_from(served, id, start + 1)
 }

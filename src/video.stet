@@ -1,20 +1,20 @@
 // A video, as a ranked list describes it.
 import json { Json }
 
-const max_name_size = 64
-const max_list_size = 2_000
+const max_name_bytes = 64
+const max_list_videos = 2_000
 
 // Names are compared byte for byte.
-pub type Name = Text where 1 <= it.size <= max_name_size
+pub type Name = Text where 1 <= it.size <= max_name_bytes
 
 pub data Episode { series: Name, number: Size }
 
 pub data Video is Json { id: Name, creator: Name, topic: Name? = none, episode: Episode? = none }
 
 // About how many bytes of memory it takes in a list or a plan.
-pub fn Video.memory_size(self) -> Size {
+pub fn Video.memory_bytes(self) -> Size {
   128 + @id.size + @creator.size + (@topic?.size else 0) + (@episode?.series.size else 0)
 }
 
 // The best suggestion comes first.
-pub type Ranking = List<Video> where it.size <= max_list_size
+pub type Ranking = List<Video> where it.size <= max_list_videos
