@@ -7,6 +7,9 @@ import ./renewal { Refreshed }
 import ./spacing { Rules }
 import ./video { Name, Ranking }
 
+pub const max_greeting_bytes = 1_024
+pub const max_line_bytes = 4 << 20  // The longest list fits, even if its names are all escapes.
+
 // A connection's first line.
 pub type Greeting = sign_in(SignIn)
 

@@ -4,6 +4,7 @@ part validity
 import server/jobs
 import server/saved_state
 import server/store
+import ./memory
 import ./pages { Page, PageSize }
 import ./plan { Candidate, Plan, Sources }
 import ./pool { is_earlier_episode }
@@ -19,14 +20,6 @@ const max_sessions_per_viewer = 100
 const max_hidden_creators = 16_000
 const full_feed_positions = 16_000  // A session that has served this many can't be refreshed.
 
-// About how many bytes of memory each takes, apart from any videos.
-const list_bytes = 200
-const session_bytes = 500
-const hide_bytes = 128
-
-// No session counts as less. A small one then needs no index entry, which would add a tenth to it.
-const least_session_bytes = 3_000
-
 const total = 0  // An index that only adds up an amount has just this key.
 
 data RankedList { videos: Ranking }
@@ -35,7 +28,7 @@ data ListIndexes { bytes: store.Index<Int> }
 
 ListIndexes is store.Indexes<Name, RankedList> {
   fn add_keys(edit self, _name: Name, list: RankedList) {
-    @bytes.add_amount(total, list_bytes + list.videos.sum(each => each.memory_bytes()))
+    @bytes.add_amount(total, memory.list_bytes(list.videos))
   }
 }
 
@@ -43,8 +36,8 @@ data PlanIndexes { extra_bytes: store.Index<Int> }
 
 PlanIndexes is store.Indexes<Text, Plan> {
   fn add_keys(edit self, _id: Text, pinned: Plan) {
-    size = session_bytes + pinned.candidates.sum(each => each.video.memory_bytes())
-    if size > least_session_bytes { @extra_bytes.add_amount(total, size - least_session_bytes) }
+    extra = memory.session_bytes(pinned.candidates) - memory.least_session_bytes
+    if extra > 0 { @extra_bytes.add_amount(total, extra) }
   }
 }
 
@@ -150,11 +143,13 @@ pub State is saved_state.Stored {
 
 // About how many bytes of memory the lists and sessions take, with their hides.
 pub fn State.memory_bytes(self) -> Int {
-  plans = least_session_bytes * @plans.size() + @plans.sum_by(it => it.extra_bytes, total)
+  plans = memory.least_session_bytes * @plans.size() + @plans.sum_by(it => it.extra_bytes, total)
   @lists.sum_by(it => it.bytes, total) + plans + @hides_bytes()
 }
 
-pub fn State.hides_bytes(self) -> Int { hide_bytes * @sessions.sum_by(it => it.hides, total) }
+pub fn State.hides_bytes(self) -> Int {
+  memory.hide_bytes * @sessions.sum_by(it => it.hides, total)
+}
 
 pub spec fn State.list_named(self, name: Name) -> Ranking? { @lists.row(name)?.videos }
 

@@ -9,18 +9,14 @@ import server/listener
 import ./answer
 import ./memory
 import ./problem { Problem, memory_is_short }
-import ./protocol { Greeting, Reply }
-
-const max_greeting_bytes = 1_024
-const short_line_bytes = 8 << 10  // The commit of a whole page fits.
-const max_line_bytes = 4 << 20    // The longest list fits, even if its names are all escapes.
+import ./protocol { Greeting, Reply, max_greeting_bytes, max_line_bytes }
 
 pub const options: listener.Options = listener.Options {
   idle_timeout: 5m,
   request_read_timeout: 30s,
   shutdown_timeout: 4s,
-  memory_per_connection: 64 << 10,  // so that they all fit, even if each has a request waiting
-  limits: tasks.Limits { cpu: :per_slice(10s), memory: 16 * max_line_bytes },
+  memory_per_connection: memory.connection_bytes,
+  limits: tasks.Limits { cpu: :per_slice(10s), memory: memory.max_connection_bytes },
 }
 
 pub fn handle_connection(edit connection: listener.Connection, tokens: config.Tokens) {
@@ -66,8 +62,7 @@ fn read_and_answer(edit connection: listener.Connection) -> Reply {
     // The wait doesn't count toward the time that a request may take to arrive.
     connection.mark_idle()
 
-    // A line takes a buffer that may have doubled, and then a copy.
-    if read_line_while(edit connection, size => memory.can_take(3 * size)) is some(line) {
+    if read_line_while(edit connection, memory.can_read) is some(line) {
       return answer.to_line(line)
     }
 
@@ -79,7 +74,7 @@ fn read_and_answer(edit connection: listener.Connection) -> Reply {
 // Reads a line that isn't short in steps, and asks `has_room` before each. If that refuses, this
 // returns none and consumes nothing.
 fn read_line_while(edit connection: listener.Connection, has_room: fn(Size) -> Bool) -> List<u8>? {
-  var size = short_line_bytes
+  var size = memory.short_line_bytes
   loop {
     return connection.read_line(size) catch :too_long {
       if size == max_line_bytes { fail listener.EndReason.too_long }

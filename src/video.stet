@@ -11,10 +11,5 @@ pub data Episode { series: Name, number: Size }
 
 pub data Video is Json { id: Name, creator: Name, topic: Name? = none, episode: Episode? = none }
 
-// About how many bytes of memory it takes in a list or a plan.
-pub fn Video.memory_bytes(self) -> Size {
-  128 + @id.size + @creator.size + (@topic?.size else 0) + (@episode?.series.size else 0)
-}
-
 // The best suggestion comes first.
 pub type Ranking = List<Video> where it.size <= max_list_videos
