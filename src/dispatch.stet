@@ -54,7 +54,7 @@ pub fn apply(edit state: State, edit tx: Tx, request: Request) -> Reply fails Pr
     }
   }
 
-  // A creator is hidden only if the client asked, so nothing else lets an episode be skipped.
+  // A creator is hidden only if the client asked, so nothing else lets an episode be passed.
   claim every id: Text {
     every creator: Name {
       if state.is_hidden(id, creator) and not (old state).is_hidden(id, creator) {

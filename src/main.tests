@@ -176,7 +176,7 @@ fn open(viewer: Str = "ann", sources: [(Str, Int)] = [("all", 1)], rules: Rules 
 }
 
 // Returns a session that has hidden a, and has served b2 without waiting for a1.
-fn open_and_skip_an_episode() -> Text {
+fn open_and_pass_an_episode() -> Text {
   put_all("a1/s1 b2/s2 a3/s3 c1")
   session = open()
   expect send("a", hide_request(session, "a")) == ok
@@ -681,7 +681,7 @@ test "a refresh that races with a page comes wholly before or after it" {
 
 test "unhides that race with a page come wholly before or after it" {
   with_server(() => {
-    session = open_and_skip_an_episode()
+    session = open_and_pass_an_episode()
     for i in 0..3 { sign_in("client-{i}") }
 
     undo = unhide_request(session, "a")
@@ -774,7 +774,7 @@ test "whatever fails, a refresh is saved whole or not at all, and a confirmed on
 
 test "whatever fails, an unhide is saved whole or not at all, and a confirmed one is kept" {
   with_server(() => {
-    session = open_and_skip_an_episode()
+    session = open_and_pass_an_episode()
     reply = simulate(() => send("a", unhide_request(session, "a")))
 
     reconnect()
@@ -832,7 +832,7 @@ test "when memory is short, a refresh is refused before its session is looked up
 
 test "an unhide works when memory is short" {
   with_server(() => {
-    session = open_and_skip_an_episode()
+    session = open_and_pass_an_episode()
     runtime.simulate_memory_shortage(true)
     expect send("a", unhide_request(session, "a")) == ok
     expect read_to_end(session, 0, 3) == "b2 a3 c1"

@@ -9,39 +9,36 @@ pub data Refreshed {
   left: Size,      // how many different videos are pinned whose creator isn't hidden
 }
 
-// Whether the feed has served neither this video nor a later episode of its series.
-pub spec fn is_ahead(feed: [Candidate], video: Video) -> Bool {
-  not is_placed(feed, video.id)
-    and every entry in feed { not is_earlier_episode(video, entry.video) }
-}
-
-// What a refresh pins of the lists' entries.
-pub spec fn still_to_come(entries: [Candidate], feed: [Candidate]) -> List<Candidate> {
-  plan.first_described(entries).filter(entry => is_ahead(feed, entry.video))
-}
-
-// Whether the feed has served a later episode of this video's series, but not the video.
-spec fn is_skipped(feed: [Candidate], video: Video) -> Bool {
+// A passed episode is unserved, and is numbered lower than one of its series that the feed has
+// served. Serving it would take the series backwards.
+spec fn is_passed(feed: [Candidate], video: Video) -> Bool {
   not is_placed(feed, video.id) and any entry in feed { is_earlier_episode(video, entry.video) }
 }
 
+// What a refresh pins of the lists' entries.
+pub spec fn pinned_by_refresh(entries: [Candidate], feed: [Candidate]) -> List<Candidate> {
+  plan.first_described(entries)
+    .filter(entry => not is_placed(feed, entry.video.id) and not is_passed(feed, entry.video))
+}
+
 // What stays pinned when this creator is unhidden.
-pub spec fn not_skipped(
+pub spec fn kept_by_unhide(
   candidates: [Candidate],
   creator: Name,
   feed: [Candidate],
 ) -> List<Candidate> {
-  candidates.filter(each => not (each.video.creator == creator and is_skipped(feed, each.video)))
+  candidates.filter(each => not (each.video.creator == creator and is_passed(feed, each.video)))
 }
 
 // How far a feed has got, going by each video's description when it was served.
 type Progress {
-  served: Set<Str>,        // ids
+  placed: Set<Str>,        // ids
   latest: Map<Str, Size>,  // for each series, the highest episode that was served
 }
 
 fn Progress.new(feed: [Candidate]) -> Progress {
-  claim every video: Video { result.has_passed(video) == not is_ahead(feed, video) }
+  claim every video: Video { result.is_placed(video) == is_placed(feed, video.id) }
+  claim every video: Video { result.is_passed(video) == is_passed(feed, video) }
 
   var latest = Map<Str, Size>()
   for done, entry in feed {
@@ -62,53 +59,59 @@ fn Progress.new(feed: [Candidate]) -> Progress {
     latest[episode.series] = episode.number
   }
 
-  Progress { served: Set.of(feed.map(entry => entry.video.id[..])), latest }
+  Progress { placed: Set.of(feed.map(entry => entry.video.id[..])), latest }
 }
 
-fn Progress.has_passed(self, video: Video) -> Bool {
-  if @served.has(video.id) { return true }
+fn Progress.is_placed(self, video: Video) -> Bool { @placed.has(video.id) }
+
+fn Progress.is_passed(self, video: Video) -> Bool {
   episode = video.episode else return false
-  @latest.get(episode.series) is some(highest) and episode.number < highest
+  @latest.get(episode.series) is some(highest)
+    and episode.number < highest
+    and not @is_placed(video)
 }
 
-fn Progress.has_skipped(self, video: Video, creator: Name) -> Bool {
-  video.creator == creator and not @served.has(video.id) and @has_passed(video)
-}
-
-// Pins `rankings` as `open` would, less the videos that the feed has passed. Those are taken out
-// last, so that an earlier episode can't come back under another list's description of it.
+// Pins `rankings` as `open` would, less the served videos and the passed episodes. Those are taken
+// out last, so that a passed episode can't come back under another list's description of it.
 pub fn renew(pinned: Plan, rankings: [Ranking], seen: Set<Name>, feed: [Candidate]) -> Plan {
   claim result.sources == pinned.sources and result.rules == pinned.rules
-  claim result.candidates == still_to_come(plan.unseen(plan.listed(rankings), seen), feed)
-  claim every candidate in result.candidates { is_ahead(feed, candidate.video) }
+  claim result.candidates == pinned_by_refresh(plan.unseen(plan.listed(rankings), seen), feed)
+  claim every candidate in result.candidates {
+    not is_placed(feed, candidate.video.id) and not is_passed(feed, candidate.video)
+  }
+
   claim shares.are_counts_raised(pinned, result, feed)
 
   progress = Progress(feed)
   var renewed = plan.pin(pinned.sources, rankings, pinned.rules, seen)
   prove renewed.candidates == plan.first_described(plan.unseen(plan.listed(rankings), seen))
-  renewed.candidates.retain(candidate => not progress.has_passed(candidate.video))
+  renewed.candidates.retain(
+    each => not progress.is_placed(each.video) and not progress.is_passed(each.video)
+  )
   renewed.forfeits = shares.forfeits_at_refresh(pinned, feed)
   renewed
 }
 
-// A series may have gone on without this creator's episodes while they were hidden, and those would
-// now take it backwards. Returns the plan without them, or none if it has none.
-pub fn without_skipped(pinned: Plan, creator: Name, feed: [Candidate]) -> Plan? {
+// A series may have passed this creator's episodes while they were hidden. Returns the plan without
+// those, or none if it has none.
+pub fn without_passed(pinned: Plan, creator: Name, feed: [Candidate]) -> Plan? {
   claim (result is none) == every each in pinned.candidates {
-    not (each.video.creator == creator and is_skipped(feed, each.video))
+    not (each.video.creator == creator and is_passed(feed, each.video))
   }
 
-  claim (result else pinned).candidates == not_skipped(pinned.candidates, creator, feed)
+  claim (result else pinned).candidates == kept_by_unhide(pinned.candidates, creator, feed)
   claim if result is some(smaller) { smaller == Plan { ..pinned, candidates: smaller.candidates } }
 
   progress = Progress(feed)
-  prove every video: Video {
-    progress.has_skipped(video, creator) == (video.creator == creator and is_skipped(feed, video))
+  if not pinned.candidates.any(
+    each => each.video.creator == creator and progress.is_passed(each.video)
+  ) {
+    return none
   }
 
-  if not pinned.candidates.any(each => progress.has_skipped(each.video, creator)) { return none }
-
-  candidates = pinned.candidates.filter(each => not progress.has_skipped(each.video, creator))
+  candidates = pinned.candidates.filter(
+    each => not (each.video.creator == creator and progress.is_passed(each.video))
+  )
   Plan { ..pinned, candidates }
 }
 

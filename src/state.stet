@@ -405,7 +405,8 @@ pub fn State.refresh(edit self, id: Str) -> Refreshed fails Problem {
   claim if succeeds and (old self).is_valid() {
     @sessions.row(id) is some(own)
       and @plans.row(id) is some(now)
-      and now.candidates == renewal.still_to_come(@unseen_by(own.viewer, now.sources), @feed_of(id))
+      and now.candidates
+        == renewal.pinned_by_refresh(@unseen_by(own.viewer, now.sources), @feed_of(id))
       and (old @plans).row(id) is some(was)
       and shares.are_counts_raised(was, now, @feed_of(id))
       and result.position == @feed_of(id).size
@@ -475,7 +476,7 @@ pub fn State.unhide(edit self, id: Str, creator: Name) fails Problem {
     (old @plans).row(id) is some(was)
       and @plans.row(id) is some(now)
       and now == Plan { ..was, candidates: now.candidates }
-      and now.candidates == renewal.not_skipped(was.candidates, creator, @feed_of(id))
+      and now.candidates == renewal.kept_by_unhide(was.candidates, creator, @feed_of(id))
   }
 
   claim if (old self).is_valid() { @is_valid() }
@@ -485,7 +486,7 @@ pub fn State.unhide(edit self, id: Str, creator: Name) fails Problem {
   if not session.hidden.swap_remove(creator) { return }
 
   feed = @feed(id)
-  trimmed = @plans.read(id, pinned => renewal.without_skipped(pinned, creator, feed))
+  trimmed = @plans.read(id, pinned => renewal.without_passed(pinned, creator, feed))
     else panic("every session has a plan")
   if trimmed is some(smaller) { @plans.put(id, smaller) }
   @sessions.put(id, session)

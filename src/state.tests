@@ -308,7 +308,7 @@ test "a session with 16,000 hides can unhide, which makes room for one more" {
   expect state.ids("s", 0, 9) == "a1 c1"
 }
 
-test "an unhide doesn't take a series backwards, and nothing waits for the skipped episode" {
+test "an unhide doesn't take a series backwards, and nothing waits for the passed episode" {
   var state = with_session("a1/s1 b2/s2 c4/s4 a3/s3 a2/s2 a9/t1")
   state.hide("s", "a")
   expect state.ids("s", 0, 1) == "b2"
@@ -319,7 +319,7 @@ test "an unhide doesn't take a series backwards, and nothing waits for the skipp
   expect state.ids("later", 0, 1) == "a1"
 }
 
-test "a skipped episode stays out even if the one that passed it is hidden" {
+test "a passed episode stays out even if the one that passed it is hidden" {
   var state = with_session("a1/s1 b1/s1 c2/s2")
   for creator in ["a", "b"] { state.hide("s", creator) }
 

@@ -51,7 +51,7 @@ def draw_ways(draw):
 
 
 def start_watching(draw, client):
-    """Opens a large session, skips an episode, and reads some way. Returns it with its number of positions."""
+    """Opens a large session, passes an episode, and reads some way. Returns it with its number of positions."""
     session = client.open(LARGE)
     client.call("hide", session=session, creator="al")
     count = 100 * draw.randint(1, 15)

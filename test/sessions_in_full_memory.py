@@ -22,9 +22,9 @@ def use_and_close_when_full():
 
 
 def unhide_when_full():
-    """Each unhide leaves out a skipped episode, so it saves the largest plan again with memory full."""
+    """Each unhide leaves out a passed episode, so it saves the largest plan again with memory full."""
     client = Client()
-    creators = ["skipped1", "skipped2"]
+    creators = ["passed1", "passed2"]
     videos = [{"id": name, "creator": name, "episode": {"series": "s", "number": 1}} for name in creators]
     videos.append({"id": "second", "creator": "other", "episode": {"series": "s", "number": 2}})
     videos.append({"id": "third", "creator": creators[0], "episode": {"series": "s", "number": 3}})
