@@ -42,15 +42,6 @@ pub spec fn unseen(entries: [Candidate], seen: Set<Name>) -> List<Candidate> {
   entries.filter(entry => not seen.has(entry.video.id))
 }
 
-// Whether the candidates are these entries in this order, each with its id's first description.
-pub spec fn is_copy_of(candidates: [Candidate], entries: [Candidate]) -> Bool {
-  candidates.size == entries.size and every at, entry in entries {
-    candidates[at].source == entry.source
-      and entries.first_where(each => each.video.id == entry.video.id)?.video
-        == candidates[at].video
-  }
-}
-
 // The entries in the same order, each with its id's first description.
 pub spec fn first_described(entries: [Candidate]) -> List<Candidate> {
   entries.map(entry => Candidate {
@@ -64,7 +55,7 @@ pub spec fn first_described(entries: [Candidate]) -> List<Candidate> {
 pub fn pin(sources: Sources, rankings: [Ranking], rules: Rules, seen: Set<Name>) -> Plan {
   require rankings.size == sources.size
   claim result.sources == sources and result.rules == rules and result.forfeits.is_empty()
-  claim is_copy_of(result.candidates, unseen(listed(rankings), seen))
+  claim result.candidates == first_described(unseen(listed(rankings), seen))
   claim every candidate in result.candidates { candidate.source < sources.size }
   claim every candidate in result.candidates { not seen.has(candidate.video.id) }
   claim every ranking in rankings {
@@ -99,7 +90,7 @@ pub fn pin(sources: Sources, rankings: [Ranking], rules: Rules, seen: Set<Name>)
         listed(rankings[..source]) + ranking[..rank].map(each => Candidate { source, video: each }),
         seen,
       )
-      invariant is_copy_of(candidates, entries)
+      invariant candidates == first_described(entries)
       invariant every id: Name {
         described.get(id) == entries.first_where(each => each.video.id == id)?.video
       }

@@ -84,7 +84,6 @@ pub fn renew(pinned: Plan, rankings: [Ranking], seen: Set<Name>, feed: [Candidat
 
   progress = Progress(feed)
   var renewed = plan.pin(pinned.sources, rankings, pinned.rules, seen)
-  prove renewed.candidates == plan.first_described(plan.unseen(plan.listed(rankings), seen))
   renewed.candidates.retain(
     each => not progress.is_placed(each.video) and not progress.is_passed(each.video)
   )

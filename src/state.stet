@@ -244,7 +244,7 @@ pub fn State.open(edit self, id: Str, viewer: Name, sources: Sources, rules: Rul
       and pinned.sources == sources
       and pinned.rules == rules
       and pinned.forfeits.is_empty()
-      and plan.is_copy_of(pinned.candidates, @unseen_by(viewer, sources))
+      and pinned.candidates == plan.first_described(@unseen_by(viewer, sources))
   }
 
   // Nobody loses a session because another viewer opened one.
