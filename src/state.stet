@@ -169,6 +169,14 @@ fn State.session(self, id: Str) -> Session fails Problem {
   @sessions.get(id) else fail Problem { code: :unknown_session, message: "there's no such session" }
 }
 
+// Calls `f` on the plan of a session that exists, without copying it.
+fn State.read_plan<R: Owned, E>(self, id: Str, f: fn(Plan) -> R fails E) -> R fails E {
+  @plans.read(id, f) else plan_is_missing()
+}
+
+// The store's rules refuse to save a session that has no plan, so only a bug leads here.
+fn plan_is_missing() -> never { panic("every session has a plan") }
+
 pub spec fn State.has_seen(self, viewer: Name, video: Name) -> Bool {
   @seen.row((viewer, video)) is not none
 }
@@ -363,8 +371,7 @@ pub fn State.page(edit self, id: Str, cursor: Size, size: PageSize) -> Page fail
     fail Problem { code: :bad_cursor, message: "the cursor can be at most {served}" }
   }
 
-  page = @plans.read(id, pinned => pages.serve(pinned, session.hidden, edit feed, cursor, size))
-    else panic("every session has a plan")
+  page = @read_plan(id, pinned => pages.serve(pinned, session.hidden, edit feed, cursor, size))
   for position in served..feed.size {
     invariant if (old self).is_valid() { @has_feed(id, feed[..position]) }
 
@@ -420,12 +427,12 @@ pub fn State.refresh(edit self, id: Str) -> Refreshed fails Problem {
     fail Problem { code: :session_full, message: "this session has served too much to go on" }
   }
 
-  renewed = @plans.read(id, pinned => {
+  renewed = @read_plan(id, pinned => {
     rankings = pinned.sources.map(source => @ranking(source.list))
     seen = @seen_among(session.viewer, rankings)
     prove plan.unseen(plan.listed(rankings), seen) == @unseen_by(session.viewer, pinned.sources)
     renewal.renew(pinned, rankings, seen, feed)
-  }) else panic("every session has a plan")
+  })
 
   left = renewal.ids_left(renewed.candidates, session.hidden).size
   @plans.put(id, renewed)
@@ -450,7 +457,11 @@ pub fn State.hide(edit self, id: Str, creator: Name) fails Problem {
   claim if (old self).is_valid() { @is_valid() }
 
   var session = @session(id)
-  if not @plans.has(id) { panic("every session has a plan") }
+
+  // A hide doesn't read the plan. But it saves the session, and the proof of the store's rule that
+  // a saved session has a plan needs this test, since it doesn't assume that of the old rows.
+  if not @plans.has(id) { plan_is_missing() }
+
   if session.hidden.has(creator) { return }
   if session.hidden.size >= max_hidden_creators {
     fail Problem { code: :session_full, message: "this session can't hide any more creators" }
@@ -486,8 +497,7 @@ pub fn State.unhide(edit self, id: Str, creator: Name) fails Problem {
   if not session.hidden.swap_remove(creator) { return }
 
   feed = @feed(id)
-  trimmed = @plans.read(id, pinned => renewal.without_passed(pinned, creator, feed))
-    else panic("every session has a plan")
+  trimmed = @read_plan(id, pinned => renewal.without_passed(pinned, creator, feed))
   if trimmed is some(smaller) { @plans.put(id, smaller) }
   @sessions.put(id, session)
 }
