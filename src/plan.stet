@@ -25,10 +25,6 @@ pub data Plan {
 // How many turns the source has lost, which is how far refreshes have raised its count.
 pub fn Plan.forfeited(self, source: Int) -> Size { @forfeits.get(source) else 0 }
 
-spec fn has_video(candidates: [Candidate], id: Str) -> Bool {
-  any candidate in candidates { candidate.video.id == id }
-}
-
 // Every source's videos in turn, best first, as its own list describes them.
 pub spec fn listed(rankings: [Ranking]) -> List<Candidate> {
   require rankings.size <= 1 << 48  // No list is longer.
@@ -56,17 +52,6 @@ pub fn pin(sources: Sources, rankings: [Ranking], rules: Rules, seen: Set<Name>)
   require rankings.size == sources.size
   claim result.sources == sources and result.rules == rules and result.forfeits.is_empty()
   claim result.candidates == first_described(unseen(listed(rankings), seen))
-  claim every candidate in result.candidates { candidate.source < sources.size }
-  claim every candidate in result.candidates { not seen.has(candidate.video.id) }
-  claim every ranking in rankings {
-    every video in ranking { seen.has(video.id) or has_video(result.candidates, video.id) }
-  }
-
-  claim every a in result.candidates {
-    every b in result.candidates {
-      if a.video.id == b.video.id { a.video == b.video }
-    }
-  }
 
   // Lists may disagree about a video. Its first description is used for all of them, so that it
   // can't get around a rule by coming from another list.
@@ -77,15 +62,6 @@ pub fn pin(sources: Sources, rankings: [Ranking], rules: Rules, seen: Set<Name>)
     invariant entries == unseen(listed(rankings[..source]), seen)
 
     for rank, video in ranking {
-      invariant every candidate in candidates { not seen.has(candidate.video.id) }
-      invariant every earlier in rankings[..source] {
-        every each in earlier { seen.has(each.id) or has_video(candidates, each.id) }
-      }
-
-      invariant every each in ranking[..rank] {
-        seen.has(each.id) or has_video(candidates, each.id)
-      }
-
       invariant entries == unseen(
         listed(rankings[..source]) + ranking[..rank].map(each => Candidate { source, video: each }),
         seen,
@@ -93,10 +69,6 @@ pub fn pin(sources: Sources, rankings: [Ranking], rules: Rules, seen: Set<Name>)
       invariant candidates == first_described(entries)
       invariant every id: Name {
         described.get(id) == entries.first_where(each => each.video.id == id)?.video
-      }
-
-      invariant every candidate in candidates {
-        described.get(candidate.video.id) == candidate.video
       }
 
       if seen.has(video.id) { continue }

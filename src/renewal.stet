@@ -76,10 +76,6 @@ fn Progress.is_passed(self, video: Video) -> Bool {
 pub fn renew(pinned: Plan, rankings: [Ranking], seen: Set<Name>, feed: [Candidate]) -> Plan {
   claim result.sources == pinned.sources and result.rules == pinned.rules
   claim result.candidates == pinned_by_refresh(plan.unseen(plan.listed(rankings), seen), feed)
-  claim every candidate in result.candidates {
-    not is_placed(feed, candidate.video.id) and not is_passed(feed, candidate.video)
-  }
-
   claim shares.are_counts_raised(pinned, result, feed)
 
   progress = Progress(feed)
