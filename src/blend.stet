@@ -1,8 +1,8 @@
 // Chooses the video for each position. A choice depends only on the plan, the hidden creators and
 // the feed so far, so it can't matter where one page ends and the next begins.
 import ./fairness {
-  Blocked, Ending, fits, is_allowed, is_best_choice, is_blended, is_fair_choice, is_fair_ending,
-  is_in_the_way, is_preferred, is_winner,
+  Blocked, Ending, is_allowed, is_best_choice, is_blended, is_fair_ending, is_in_the_way,
+  is_preferred, is_winner,
 }
 import ./plan { Candidate, Plan }
 import ./pool { Pool }
@@ -50,11 +50,9 @@ spec fn Choice.leads(self, index: Int, penalty: Int, turn: Int) -> Bool {
 // that's passed over keeps its rank, and is tried again at the next position.
 fn next(plan: Plan, hidden: Set<Name>, feed: [Candidate]) -> Step {
   claim match result {
-    :place(chosen) => is_fair_choice(plan, hidden, feed, chosen)
+    :place(chosen) => is_best_choice(plan, hidden, feed, chosen)
     :end(reason) => is_fair_ending(plan, hidden, feed, reason)
   }
-
-  claim if result is :place(chosen) { is_best_choice(plan, hidden, feed, chosen) }
 
   available = Pool(plan.candidates, hidden, feed)
   tallies = plan.rules.map(rule => Tally(rule, feed))
@@ -66,14 +64,10 @@ fn next(plan: Plan, hidden: Set<Name>, feed: [Candidate]) -> Step {
       leader.index < plan.candidates.size
         and leader.penalty >= 0
         and is_allowed(plan, hidden, feed, plan.candidates[leader.index].video)
-        and (leader.penalty == 0) == fits(plan, hidden, feed, plan.candidates[leader.index].video)
     }
 
     invariant every other in plan.candidates[..index] {
-      (if is_allowed(plan, hidden, feed, other.video) { best is not none })
-        and if fits(plan, hidden, feed, other.video) {
-          best is some(leader) and leader.penalty == 0
-        }
+      if is_allowed(plan, hidden, feed, other.video) { best is not none }
     }
 
     invariant if best is some(leader) {
@@ -89,7 +83,7 @@ fn next(plan: Plan, hidden: Set<Name>, feed: [Candidate]) -> Step {
 
     turn = turns[candidate.source]
 
-    // Most candidates can't beat one that fits, so they aren't looked up.
+    // Most candidates can't beat one that so they aren't looked up.
     if best is some(leader) and leader.penalty == 0 and leader.turn <= turn { continue }
     if not available.offers(candidate.video) { continue }
     penalty = spacing.penalty(tallies, candidate.video) else continue

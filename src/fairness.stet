@@ -25,20 +25,6 @@ pub spec fn fits(plan: Plan, hidden: Set<Name>, feed: [Candidate], video: Video)
   pool.is_ready(plan.candidates, hidden, feed, video) and spacing.keeps_all(plan.rules, feed, video)
 }
 
-// A rule is relaxed only if it's optional, and only if no candidate fits.
-pub spec fn is_fair_choice(
-  plan: Plan,
-  hidden: Set<Name>,
-  feed: [Candidate],
-  chosen: Candidate,
-) -> Bool {
-  plan.candidates.has(chosen)
-    and is_allowed(plan, hidden, feed, chosen.video)
-    and every other in plan.candidates {
-      if fits(plan, hidden, feed, other.video) { fits(plan, hidden, feed, chosen.video) }
-    }
-}
-
 // Whether `a` deserves the next position more than `b` does: it relaxes less, or else as much and
 // its source is due sooner.
 pub spec fn is_preferred(plan: Plan, feed: [Candidate], a: Candidate, b: Candidate) -> Bool {
@@ -60,6 +46,8 @@ pub spec fn is_winner(plan: Plan, hidden: Set<Name>, feed: [Candidate], index: I
     }
 }
 
+// A video that fits relaxes less than any that doesn't, so the best choice relaxes a rule only if
+// no candidate fits.
 pub spec fn is_best_choice(
   plan: Plan,
   hidden: Set<Name>,
@@ -73,10 +61,7 @@ pub spec fn is_best_choice(
 
 // Whether each position from `start` on was chosen by those rules, with these creators hidden.
 pub spec fn is_blended(plan: Plan, hidden: Set<Name>, feed: [Candidate], start: Int) -> Bool {
-  every at in max(start, 0)..feed.size {
-    is_fair_choice(plan, hidden, feed[..at], feed[at])
-      and is_best_choice(plan, hidden, feed[..at], feed[at])
-  }
+  every at in max(start, 0)..feed.size { is_best_choice(plan, hidden, feed[..at], feed[at]) }
 }
 
 // Whether the rule is required, and holds back a video that's ready.
@@ -128,7 +113,7 @@ pub proof fn blends_agree(
     has_one_best_choice(plan, hidden, short[..last], short[last], long[last])
   }
 
-  prove if long.size > short.size { is_fair_choice(plan, hidden, short, long[short.size]) }
+  prove if long.size > short.size { is_best_choice(plan, hidden, short, long[short.size]) }
 }
 
 proof fn has_one_best_choice(

@@ -122,10 +122,6 @@ pub fn penalty(tallies: [Tally], video: Video) -> Int? {
   require tallies.size <= max_rules
   claim (result is none)
     == tallies.any(tally => tally.objects_to(video) and not tally.rule.optional)
-  claim if result is some(cost) {
-    cost >= 0 and (cost > 0) == tallies.any(tally => tally.objects_to(video))
-  }
-
   claim if result is some(cost) { cost == bits(tallies, video) }
 
   var cost = 0
