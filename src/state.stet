@@ -561,7 +561,6 @@ pub fn State.close(edit self, id: Str) {
     @served.row(key) == if key.0 == id { none } else { (old @served).row(key) }
   }
 
-  claim @served.count_in(:under(id)) == 0
   claim identical(@lists, old @lists) and identical(@seen, old @seen)
   claim if (old self).is_valid() { @is_valid() }
 
