@@ -110,6 +110,8 @@ pub proof fn blends_agree(
   if short.size > start {
     last = short.size - 1
     blends_agree(plan, hidden, start, short[..last], long)
+
+    // They agree before the last position, so both had the same choice there.
     has_one_best_choice(plan, hidden, short[..last], short[last], long[last])
   }
 

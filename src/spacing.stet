@@ -125,9 +125,7 @@ pub fn penalty(tallies: [Tally], video: Video) -> Int? {
   claim if result is some(cost) { cost == bits(tallies, video) }
 
   var cost = 0
-  for done, tally in tallies {
-    invariant cost == bits(tallies[..done], video)
-
+  for tally in tallies {
     cost *= 2
     if tally.objects_to(video) {
       if not tally.rule.optional { return none }

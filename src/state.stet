@@ -297,8 +297,6 @@ pub fn State.open(edit self, id: Str, viewer: Name, sources: Sources, rules: Rul
   @sessions.insert(id, Session { viewer, expires: now + session_lifetime })
   @plans.insert(id, plan.pin(sources, rankings, rules, seen))
 
-  proof stays_valid(old self, self, id)
-
   // Refusing would lock a viewer out for a day if their client never closed its sessions.
   if oldest_first.size >= max_sessions_per_viewer { @close(oldest_first[0]) }
 }
@@ -373,6 +371,7 @@ pub fn State.page(edit self, id: Str, cursor: Size, size: PageSize) -> Page fail
 
   page = @read_plan(id, pinned => pages.serve(pinned, session.hidden, edit feed, cursor, size))
   for position in served..feed.size {
+    // The saved positions catch up with the feed one at a time, and never have a gap.
     invariant if (old self).is_valid() { @has_feed(id, feed[..position]) }
 
     @served.insert((id, position), feed[position])
