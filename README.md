@@ -1,16 +1,39 @@
 # Varied video feed
 
-A server that blends ranked lists of videos into one feed, and serves it in stable pages. It spaces
-out creators, limits topics and keeps episodes in order, across pages, rewinds and refreshes. It
-speaks lines of JSON over TCP.
+A video service has several ranked lists of suggestions, and wants to show each viewer one varied
+feed. This server blends the lists into that feed, and serves it in pages that stay the same when the
+viewer scrolls back. It spaces out creators, limits topics and keeps episodes in order. It speaks
+lines of JSON over TCP.
+
+The rules of the feed are proved, such as that no video comes twice in a session. Networking, crashes
+and memory limits are only tested. [The last section](#whats-proved-and-whats-only-tested) says more.
+
+## How it's used
+
+1. The service puts its **lists** on the server. Each has a name, and its videos come best first.
+2. It opens a **session**, which is one viewer's feed. The session **pins** its lists, which means
+   that it takes its own copy, so later changes to them don't disturb the feed.
+   - Each list that it draws on is a **source**, and has a **share**. With shares of 4 and 1, the
+     first list supplies four videos for each one from the second.
+   - A **rule** keeps the feed varied, such as "at most one video by a creator in any two in a row".
+     A video that doesn't fit yet waits. A rule is required unless it's marked optional.
+3. It reads the feed in **pages**. Each video has a **position**, counted from 0, and is **served**
+   once a page has given it that position. Asking for an earlier position again is a **rewind**.
+4. It **commits** the videos that were really shown, so that the viewer's later sessions skip them.
+
+Along the way, the viewer can **hide** a creator or **unhide** them, and the service can **refresh**
+the session to pin newer lists.
 
 ## Try it
+
+Build the server, and start it with a token for its clients:
 
     stet build
     export TOKEN=$(python3 -c 'import secrets; print(secrets.token_hex(16))')
     TOKENS=app:$TOKEN tmp/main --listen 127.0.0.1:9000 --data data &
 
-Once it says that it's listening, in bash:
+Once it says that it's listening, run this in the same bash shell. It puts two lists, opens a session
+in which no creator may come twice in a row, reads a page and commits two videos.
 
     exec 3<> /dev/tcp/127.0.0.1/9000
     ask() { echo "$1" >&3; read -r reply <&3; echo "$reply"; }
@@ -31,10 +54,25 @@ between a2 and a3.
       {"position":2,"video":{"id":"a2","creator":"al"},"list":"top"}
     ],"next":3,"end":{"reason":"blocked","rules":["gap"]}}
 
+## How each position is filled
+
+Each position goes to the source that's furthest behind its share, among those with a video that
+fits, and that source gives its best one. The videos that don't fit keep their rank. If nothing fits,
+optional rules give way, the last listed first. If that isn't enough, the feed ends.
+
+- **Shares.** A source's *count* is how many positions it has filled, plus any turns that a refresh
+  wrote off. Its next video is *due* at (count + 1/2) / share. The soonest goes first, and a tie goes
+  to the source that's named first. One that had to wait may take many positions in a row to catch up.
+- **Episodes.** An episode waits for every earlier one of its series that's now pinned and whose
+  creator isn't hidden. An unserved episode is *passed* once the session has served one of its series
+  with a higher number. The session leaves it out, since it would take the series backwards.
+- **Descriptions.** If the lists describe a video differently, its creator, topic and episode come
+  from its first description in the session's lists. Once it's served, they stay as they were then.
+
 ## Keeping a feed going
 
 When a feed ends, or is about to, put fresh lists under the same names and refresh the session. It
-keeps its spacing, hides and cursors, which a new session wouldn't. To go on from above:
+keeps its spacing, hides and cursors, which a new session wouldn't. To go on from the example:
 
     ask '{"op":"put_list","list":"new","videos":[{"id":"b1","creator":"bo"},{"id":"c1","creator":"cy"}]}'
     ask '{"op":"refresh","session":"'$session'"}'
@@ -45,27 +83,31 @@ The refresh replies `{"reply":"refreshed","position":3,"left":2}`, and the page 
 creator isn't hidden. Spacing may still block some of those.
 
 - **The new lists replace everything unserved.** Left out are the ids that this session has served,
-  those that the viewer has committed by now, and any episode numbered lower than one of its series
-  that this session has served.
+  those that the viewer has committed by now, and the passed episodes.
 - **What was served stays as it was,** and can still be committed, even if no list has it now.
 - **Shares carry on,** but a list isn't owed the turns that it missed before the refresh.
 - **A refusal changes nothing.** It's the first that applies of `try_later`, `unknown_session`,
   `session_full` and `unknown_list`, which means that one of the session's lists has been removed.
 
-A refresh doesn't put off the session's expiry. After that, or `session_full`, commit what was shown
-and open another session.
+A refresh doesn't put off the session's expiry. Before that comes, or after `session_full`, commit what
+was shown and open another session.
 
-## Undoing a hide
+## Hiding a creator, and undoing it
 
     ask '{"op":"hide","session":"'$session'","creator":"al"}'
     ask '{"op":"unhide","session":"'$session'","creator":"al"}'
+
+While al is hidden, the session serves none of al's videos, and a rewind shows an empty position for
+each that it had served. Those positions still count for spacing, so a client that skips them may show
+two videos closer together than a rule allows. An episode that was waiting for one of al's keeps its
+rank, and competes for the next unfilled position as usual.
 
 After the unhide, a rewind shows al's served videos as they were. The unserved ones may come from the
 next unfilled position, at their old ranks, even if a refresh pinned them while al was hidden. If no
 position was filled in between, the feed is as if al had never been hidden.
 
-- **A series still never goes backwards.** If a later episode was served while al was hidden, al's
-  earlier ones are no longer pinned. Nothing waits for them, and a later session can serve them.
+- **A series still never goes backwards.** Any of al's episodes that were passed while al was hidden
+  are no longer pinned. Nothing waits for them, and a later session can serve them.
 - **Nothing else changes.** An unhide fills no position, takes in no new lists and touches no other
   session. A list that had to wait catches up as usual, which can give it many positions in a row.
   A refresh after the unhide stops it from catching up in one long run.
@@ -107,15 +149,6 @@ unless the table gives another.
   request is safe to repeat, though a repeated `open` makes a second session, and a repeated `refresh`
   takes in whatever has changed since.
 
-Each position goes to the list that's furthest behind its share, among those with a video that
-fits, and that list gives its best one. The videos that it passes over keep their rank. If nothing
-fits, optional rules give way, the last listed first. If that isn't enough, the feed ends.
-
-An episode waits for every earlier one of its series that's now pinned and whose creator isn't
-hidden. While a creator is hidden, their unserved episodes count as missing from the session's lists.
-An episode that this frees keeps its rank, and competes for the next unfilled position as usual.
-Positions that were already served stay as they are.
-
 A token may act for any viewer, and the connection isn't encrypted, so the server is for a video
 service's own programs, on a private network.
 
@@ -156,28 +189,46 @@ When the disk is full, a request that adds data there gets `try_later`.
   begun to save. That can happen if the limit is too low, or to a large request in a full server while
   many connections have a request waiting or a reply unread. At 300M that takes about a thousand.
 - **A folder may need a higher limit until its sessions end,** if it was filled under a higher one, or
-  by a build from before these limits.
+  by a build from before these limits. If its data alone takes about two thirds of the limit, a long
+  line in a burst of requests can lose its connection, with no reply. That's a known fault.
 
-## What's proved
+## What's proved, and what's only tested
 
-The proofs are about calls that return. They don't rule out a panic, a slow reply, or a request that's
+**In short, these are proved:**
+- No video comes twice in a session, no required rule is broken, and a series never goes backwards.
+- Each position gets the video that the rules, the shares and the ranks call for, and the feed ends
+  only when no video could come next.
+- Page sizes don't change the feed, and a served video never moves.
+- A page never shows a video by a creator who is hidden in that session.
+- An `open` or a refresh leaves out what its viewer has committed, and no request undoes a commit.
+
+**These are only tested:**
+- Reading a request, passing its fields to the right operation, and writing the reply. The one proved
+  part is that an `open` with two rules of one name is never accepted.
+- Signing in, the limits on connections, exit codes, and which code a refusal gets.
+- That expiry runs on time and ends only the sessions that are due, and that `close` and a 101st `open`
+  do end one.
+- Clients that race, crashes, disk faults and the largest requests.
+- All that's said under Memory, and that refreshes don't add up in memory.
+
+As a check on the claims' own wording, generated sessions of several viewers, with refreshes, hides
+and unhides, are compared with a slow model. To check it all, run `stet prove --thorough` and then
+`stet test --thorough --scripts`.
+
+The proofs are about calls that return, so they don't rule out a panic, a slow reply, or a request that's
 stopped for lack of memory. They take the store's word for what its tables do, and that its session
 ids come in order. They start from an empty store, and nothing checks that data which is already on
 disk keeps these rules.
 
-Some words that are used below:
-- A video's *creator*, topic and episode are those of its first description in the session's lists.
-  Once it's served, they stay as they were then.
-- A *passed* episode is an unserved one that's numbered lower than one of its series that the session
-  has served.
-- A source's *count* is how many positions it has filled, plus any turns that a refresh wrote off.
-  Its next video is *due* at (count + 1/2) / share.
+The rest of this section gives the proofs in full, for a reader who needs their exact terms.
 
-**Of the saved data, for every request and for expiry:**
+### Proved of the saved data
+
+These hold after every request, and after expiry.
 - Each position gets a video that its session had pinned at the time. No video comes twice in a
   session, however often it's refreshed.
-- No run of positions has more of a creator or topic than a required rule allows. Positions that a
-  hide has emptied still count, so a client that skips them may show videos closer together.
+- No run of positions has more of a creator or topic than a required rule allows, counting those that
+  a hide has emptied.
 - An episode comes after every earlier one of its series that was pinned when its position was
   filled, apart from those whose creator was hidden at the time.
 - Within a session, a series never goes back to a lower episode number.
@@ -187,44 +238,16 @@ Some words that are used below:
 
 The last two are also checked on every change, and nothing is saved if one is broken.
 
-**Of each operation on that data,** if the server has room for it and can save it:
-- A list is what was last put under its name, until it's removed. No other request changes it.
-- `open` succeeds exactly if its lists exist. It pins their videos in rank order, less just those that
-  its own viewer has committed. It closes a session only if that viewer has 100, and then only their
-  oldest.
-- The only other request that ends a session is its own `close`, and only `page` fills positions. Only
-  the session's own `refresh` or `unhide` changes what it has pinned, and only its `refresh` writes
-  off turns.
-- `refresh` succeeds exactly if the session exists, has served fewer than 16,000 positions, and its
-  lists all exist. It pins what `open` would, less just the served videos and the passed episodes, and
-  replies with the right `position` and `left`. It changes nothing but that session's pinned videos
-  and counts.
-- `refresh` writes off just enough turns that no source is behind another by more than rounding
-  explains, which is half a video each. A source that wasn't that far behind loses none, so repeating
-  a refresh at once writes off no more.
-- `page` succeeds exactly if the session exists and the cursor isn't past what it has served. Each
-  item has that position's saved video and list, and names exactly the rules that it breaks. If its
-  creator is hidden, it has none of those. No position past the page is filled.
-- `hide` succeeds exactly if the session exists, and either that creator is already hidden or fewer
-  than 16,000 are. It hides just that creator, in just that session. No other request hides anyone.
-- `unhide` succeeds exactly if the session exists. It unhides just that creator, in just that session,
-  and no other request undoes a hide while the session lasts. It unpins that creator's passed episodes
-  and changes nothing else, so no served position moves. If the creator wasn't hidden, it changes
-  nothing at all.
-- Hiding a creator who wasn't hidden, and unhiding them at once, leaves every session's pinned videos,
-  counts, positions and hides as they were. With a rewind or a refresh in between, that's only tested.
-- `commit` succeeds exactly if the session exists and has served every video named. It then records
-  just those, for that session's viewer. No other request records any.
+### Proved of each position that a page fills
 
-**Of each position that `page` fills:**
 - No video waits for a hidden creator's episode.
 - An optional rule is broken only if no video that could come next keeps every rule. A rule is kept
   ahead of all those listed after it.
 - Among the videos that do equally well by the rules, the position goes to the source that's due
   soonest, then to the source named first, and then to the best rank.
-- So a source is never behind another by more than rounding explains, as long as it has had a video
-  that fits at every position since the last `open` or `refresh`, with no hide or unhide along the way.
-  One that did have to wait may take many positions in a row to catch up.
+- So a source is never behind another by more than rounding explains, which is half a video each. That
+  holds as long as it has had a video that fits at every position since the last `open` or `refresh`,
+  with no hide or unhide along the way.
 - The feed ends only if no video could come next. It's called `blocked` exactly when some video is
   held back by required rules alone, and then it names just the required rules that hold one back.
 - It's called `exhausted` only if it has served every pinned video whose creator isn't hidden. That
@@ -232,15 +255,41 @@ The last two are also checked on every change, and nothing is saved if one is br
 - Between one hide, unhide or refresh and the next, page sizes and rewinds don't change the feed. So
   the next one starts from the same feed, if it comes once the same number of positions are filled.
 
-**Of reading a request:** an `open` is never accepted with two rules of one name.
+### Proved of each operation
 
-**The rest is only tested.** That includes:
-- the rest of reading a request, passing its fields to the right operation, and writing the reply
-- sign-in, and which code a refusal gets
-- that expiry runs on time and ends only the sessions that are due, and that `close` and a 101st `open`
-  do end one
-- clients that race, crashes, disk faults and the largest requests
-- all that's said under Memory, and that refreshes don't add up in memory
+These hold if the server has room for the change, and can save it.
 
-As a check on the claims' own wording, generated sessions of several viewers, with refreshes, hides
-and unhides, are compared with a slow model.
+**Lists.** A list is what was last put under its name, until it's removed. No other request changes it.
+
+**`open`** succeeds exactly if its lists exist.
+- It pins their videos in rank order, less just those that its own viewer has committed.
+- It closes a session only if that viewer has 100, and then only their oldest. The only other request
+  that ends a session is its own `close`.
+
+**`page`** succeeds exactly if the session exists and the cursor isn't past what it has served.
+- Each item has that position's saved video and list, and names exactly the rules that it breaks. If
+  its creator is hidden, it has none of those.
+- It fills no position past the page, and no other request fills any.
+
+**`refresh`** succeeds exactly if the session exists, has served fewer than 16,000 positions, and its
+lists all exist.
+- It pins what `open` would, less just the served videos and the passed episodes, and replies with the
+  right `position` and `left`.
+- It writes off just enough turns that no source is behind another by more than rounding explains. A
+  source that wasn't that far behind loses none, so repeating a refresh at once writes off no more.
+- It changes nothing but that session's pinned videos and counts. No other request writes off turns,
+  and the only other that changes what a session has pinned is its own `unhide`.
+
+**`hide`** succeeds exactly if the session exists, and either that creator is already hidden or fewer
+than 16,000 are. It hides just that creator, in just that session. No other request hides anyone.
+
+**`unhide`** succeeds exactly if the session exists.
+- It unhides just that creator, in just that session. No other request undoes a hide while the session
+  lasts.
+- It unpins that creator's passed episodes and changes nothing else. If the creator wasn't hidden, it
+  changes nothing at all.
+- Hiding a creator who wasn't hidden, and unhiding them at once, leaves every session's pinned videos,
+  counts, positions and hides as they were. With a rewind or a refresh in between, that's only tested.
+
+**`commit`** succeeds exactly if the session exists and has served every video named. It then records
+just those, for that session's viewer. No other request records any.
